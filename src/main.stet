@@ -1,0 +1,79 @@
+// sounds SOUNDS
+//
+// Loads an invented language, and explores it on the terminal until the user quits.
+import cli
+import io
+import screen_io { ScreenIo }
+import system
+import terminal
+import extra/term_ui as ui
+import ./app { App }
+import ./lines { Mistakes }
+import ./sound_file
+import ./view
+
+// Finds the sounds that go together in an invented language.
+data Options {
+  sounds: cli.File,  // a sound and its features on each line, as in "b labial stop voiced"
+}
+
+Options is cli.Cli { sounds as "SOUNDS" }
+
+// How long the program has to finish after a signal such as SIGTERM.
+const time_to_stop = 5s
+
+// The reason has been printed already.
+type NotLoaded {}
+
+fn complain(message: Str) { Log.line(system.unquoted_line(message)) }
+
+fn load_file<T: Owned>(path: Path, parse: fn(Str) -> T fails Mistakes) -> T {
+  text = io.read_text(path) catch e {
+    complain("sounds: {e.unquoted()}")
+    fail NotLoaded {}
+  }
+
+  parse(text) catch mistakes {
+    for mistake in mistakes.all {
+      complain("{path.display()}:{mistake.line_number}: {mistake.message}")
+    }
+
+    fail NotLoaded {}
+  }
+}
+
+fn load(options: Options) -> App {
+  inventory = load_file(options.sounds.path(), sound_file.parse)
+  if inventory.sounds.is_empty() {
+    complain("sounds: {options.sounds.path().display()} lists no sounds")
+    fail NotLoaded {}
+  }
+
+  App.new(inventory)
+}
+
+// Takes over the terminal, runs the view until it ends, and then puts the terminal back.
+fn run_on_screen(edit app: App) -> ui.Ending {
+  (ending, received) = terminal.full_screen(time_to_stop, screen => with ScreenIo = screen.io() {
+    ui.run(edit app, (edit draft, edit provider) => with ui.View = edit provider {
+      view.show(edit draft)
+    })
+  })
+
+  // If a signal stopped the program, it exits by that signal once main has returned.
+  if received is some(signal) { Signals.exit_with_signal(signal) }
+  ending
+}
+
+fn main() -> u8 {
+  options = cli.read<Options>("sounds") catch e { return cli.report(e) }
+  var app = load(options) catch NotLoaded(_) { return 1 }
+  ending = run_on_screen(edit app) catch e {
+    return io.report(1, "sounds: can't use the terminal: {e}")
+  }
+
+  match ending {
+    :quit => 0
+    :interrupted => 130  // as a shell reports Ctrl-C
+  }
+}

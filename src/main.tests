@@ -1,0 +1,63 @@
+// These tests run the real main on a fake terminal. Time is simulated, so waiting takes no time.
+import sockets { FakeSignals }
+import system { FakeDisk, FakeEnv, FakeLog, FakeStdin, FakeStdout }
+import unix { FakeTerminal }
+
+fn disk_with_language() -> FakeDisk {
+  var disk = FakeDisk.new()
+  disk.files["sounds.txt"] = copy "p labial\nb labial voiced\na vowel voiced\n".bytes
+  disk
+}
+
+with Env = FakeEnv { vars: Map(), arguments: ["sounds.txt"] },
+  Fs, Disk = disk_with_language(),
+  Log = FakeLog.new(),
+  Signals = FakeSignals.new(),
+  Stdin = FakeStdin { input: [], stays_open: true },
+  Stdout, Console = FakeStdout.new(),
+  Terminal = FakeTerminal.new()
+
+test "q quits, and the terminal is put back" {
+  // If the q were lost, the program would rightly keep running.
+  run_as_written()
+  Stdin.after(2s, "q")
+  expect main() == 0 and Terminal.mode is :normal
+  expect Stdout.out.contains("labial")
+}
+
+test "Ctrl-C isn't a success" {
+  run_as_written()
+  Stdin.after(1s, "\x03")
+  expect main() == 130
+}
+
+test "the terminal is put back after SIGTERM" {
+  run_as_written()  // If the signal were lost, the program would rightly keep running.
+  Signals.after(1s, :term)
+  _ = main()
+  expect Terminal.mode is :normal and Signals.exit_signal == :term
+}
+
+test "it says so if there's no terminal" {
+  Terminal.attached = false
+  expect main() == 1 and Log.lines.any(line => line.contains("can't use the terminal"))
+}
+
+test "mistakes in the sounds are listed by line, and the screen never opens" {
+  Fs.files["sounds.txt"] = copy "p\np\nb -\n".bytes
+  expect main() == 1 and Stdout.out.is_empty()
+  expect Log.lines == [
+    "sounds.txt:2: the sound p is listed twice",
+    "sounds.txt:3: expected a feature such as voiced or -voiced, but found -",
+  ]
+}
+
+test "a file with no sounds is refused" {
+  Fs.files["sounds.txt"] = copy "# Nothing yet\n".bytes
+  expect main() == 1 and Log.lines == ["sounds: sounds.txt lists no sounds"]
+}
+
+test "a missing file is named" {
+  Env.arguments = ["typo.txt"]
+  expect main() == 1 and Log.lines == ["sounds: typo.txt: no such file or folder"]
+}
