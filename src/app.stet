@@ -1,7 +1,43 @@
 // The state of the interface, and what the user can do to it. This knows nothing about the screen.
-import ./inventory { Inventory }
+import ./inventory { Choice, FeatureId, Inventory, SoundId }
 
 // The state is copied for each key, so the large parts are Frozen.
-pub type App { pub readonly inventory: Frozen<Inventory>, pub sound_cursor: Size = 0 }
+pub type App {
+  pub readonly inventory: Frozen<Inventory>,
+  pub readonly chosen: List<Choice> = [],
+  pub feature_cursor: FeatureId = 0,
+  // A position in `shown()`.
+  pub sound_cursor: Size = 0,
+}
 
 pub fn App.new(take inventory: Inventory) -> App { App { inventory: Frozen.of(inventory) } }
+
+// Returns the sounds that the chosen features leave.
+pub fn App.shown(self) -> List<SoundId> { @inventory.select(@chosen) }
+
+pub fn App.sound_at_cursor(self) -> SoundId? { @shown().get(@sound_cursor) }
+
+pub fn App.choice_for(self, feature: FeatureId) -> Choice? {
+  @chosen.first_where(choice => choice.feature == feature)
+}
+
+// Makes this choice in place of any other about its feature, or drops it if it's made already.
+pub fn App.toggle_choice(edit self, choice: Choice) {
+  var choices = @chosen.filter(other => other.feature != choice.feature)
+  if not @chosen.has(choice) { choices.push(choice) }
+  @narrow_to(choices)
+}
+
+// Goes from no choice to +feature, to -feature, and back to none.
+pub fn App.cycle_choice(edit self, feature: FeatureId) {
+  @toggle_choice(Choice { feature, is_present: @choice_for(feature) is none })
+}
+
+pub fn App.clear_choices(edit self) { @narrow_to([]) }
+
+// The cursor stays on its sound, if that's still shown.
+fn App.narrow_to(edit self, take choices: List<Choice>) {
+  current = @sound_at_cursor()
+  @chosen = choices
+  @sound_cursor = @shown().find_where(sound => sound == current) else 0
+}

@@ -12,8 +12,31 @@ pub data Sound {
 
 pub data Inventory { features: List<Text> = [], sounds: List<Sound> = [] }
 
+// A feature that a sound must have, as in +voiced, or must lack, as in -voiced.
+pub data Choice { feature: FeatureId, is_present: Bool }
+
 pub fn Sound.has(self, feature: FeatureId) -> Bool {
   feature < @features.size and @features[feature]
+}
+
+pub fn Sound.fits(self, choice: Choice) -> Bool { @has(choice.feature) == choice.is_present }
+
+pub fn Sound.fits_all(self, choices: [Choice]) -> Bool { choices.all(choice => @fits(choice)) }
+
+// Returns the sounds that fit every choice, in the file's order.
+pub fn Inventory.select(self, choices: [Choice]) -> List<SoundId> {
+  claim every sound: SoundId {
+    result.has(sound)
+      == (sound < @sounds.size
+        and every choice in choices { @sounds[sound].has(choice.feature) == choice.is_present })
+  }
+
+  var selected = List<SoundId>()
+  for id, sound in @sounds {
+    if sound.fits_all(choices) { selected.push(id) }
+  }
+
+  selected
 }
 
 pub fn Inventory.spelling(self, sound: SoundId) -> Str { @sounds[sound].spelling }
@@ -25,4 +48,14 @@ pub fn Inventory.feature_names(self, sound: SoundId) -> List<Text> {
   }
 
   names
+}
+
+// Writes choices as a linguist would, as in "[+labial -voiced]".
+pub fn Inventory.notation(self, choices: [Choice]) -> Text {
+  in_order = choices.sorted_by(choice => (not choice.is_present, choice.feature))
+  "[{in_order.map(choice => "{choice.sign()}{@features[choice.feature]}").join(" ")}]"
+}
+
+pub fn Choice.sign(self) -> Str {
+  if @is_present { "+" } else { "-" }
 }

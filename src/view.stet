@@ -1,33 +1,91 @@
 // What the screen shows, and what each key does.
 import unicode
 import extra/term_ui as ui
+import extra/tui { Style }
 import ./app { App }
+import ./inventory { Choice, FeatureId, Inventory, SoundId }
+
+const muted = Style { dim: true }
 
 // This runs again after every key, so change the state only inside a handler.
 pub fn show(edit app: App) {
-  ui.with_size((columns, _) => sounds_panel(edit app, columns))
+  ui.with_size((columns, _) => ui.row(height: :fill, () => {
+    left_width = min(features_width(app.inventory), columns / 2)
+    features_panel(edit app, left_width)
+    sounds_panel(edit app, columns - left_width)
+  }))
+
+  if not app.chosen.is_empty() and ui.is_pressed(:char('c'), help: "show all") {
+    app.clear_choices()
+  }
+
   if ui.is_pressed(:char('q'), help: "quit") { ui.quit() }
   ui.key_help()
 }
 
-fn sounds_panel(edit app: App, width: Size) {
-  ui.panel("Sounds", width: :fill, height: :fill, padding: (1, 0), () => {
-    app.sound_cursor = ui.grid(
-      "sounds",
-      app.inventory.sounds.size,
-      app.sound_cursor,
-      tiles_across(app, width),
-      at => ui.label(" {app.inventory.spelling(at)}"),
-    )
+// Leaves room for the border, a sign and a count around the longest name.
+fn features_width(inventory: Inventory) -> Size {
+  max(inventory.features.map(name => unicode.display_width(name)).max() else 0, 8) + 11
+}
 
-    features = app.inventory.feature_names(app.sound_cursor)
-    ui.text("{app.inventory.spelling(app.sound_cursor)}: {features.join(" ")}")
+fn features_panel(edit app: App, width: Size) {
+  ui.panel("Features", width: :fixed(width), height: :fill, padding: (1, 0), () => {
+    count = app.inventory.features.size
+    shown = app.shown()
+    app.feature_cursor = ui.list("features", count, app.feature_cursor, feature => {
+      feature_row(app, feature, shown)
+    })
+
+    if count == 0 { return }
+    feature = app.feature_cursor
+    if ui.is_pressed(:char(' '), help: "choose +/-") { app.cycle_choice(feature) }
+    if ui.is_pressed(:char('+')) { app.toggle_choice(Choice { feature, is_present: true }) }
+    if ui.is_pressed(:char('-')) { app.toggle_choice(Choice { feature, is_present: false }) }
+  })
+}
+
+// Ends with how many of the sounds that are shown have the feature.
+fn feature_row(app: App, feature: FeatureId, shown: [SoundId]) {
+  count = shown.count(sound => app.inventory.sounds[sound].has(feature))
+  choice = app.choice_for(feature)
+  style = match choice {
+    some(made) => Style { color: if made.is_present { :green } else { :red }, bold: true }
+    none => Style { dim: count == 0 }
+  }
+
+  ui.row(gap: 1, () => {
+    ui.label("{choice?.sign() else " "} {app.inventory.features[feature]}", style, width: :fill)
+    ui.label("{count}", muted)
+  })
+}
+
+fn sounds_panel(edit app: App, width: Size) {
+  shown = app.shown()
+  title = "Sounds: {shown.size} of {app.inventory.sounds.size}"
+  ui.panel(title, width: :fill, height: :fill, padding: (1, 0), () => {
+    if app.chosen.is_empty() {
+      ui.label("Choose features to narrow these.", muted)
+    } else {
+      ui.text(app.inventory.notation(app.chosen), Style { bold: true })
+    }
+
+    ui.separator()
+    across = tiles_across(app.inventory, width)
+    app.sound_cursor = ui.grid("sounds", shown.size, app.sound_cursor, across, at => {
+      ui.label(" {app.inventory.spelling(shown[at])}")
+    })
+
+    if app.sound_at_cursor() is some(sound) {
+      ui.text("{app.inventory.spelling(sound)}: {app.inventory.feature_names(sound).join(" ")}")
+    } else {
+      ui.text("No sound fits all of those features.")
+    }
   })
 }
 
 // Returns how many of the widest sound fit across a panel.
-fn tiles_across(app: App, panel_width: Size) -> ui.GridColumns {
-  widest = app.inventory.sounds.map(sound => unicode.display_width(sound.spelling)).max() else 0
+fn tiles_across(inventory: Inventory, panel_width: Size) -> ui.GridColumns {
+  widest = inventory.sounds.map(sound => unicode.display_width(sound.spelling)).max() else 0
 
   // The border, padding and scrollbar take 5 columns, and each tile has 3 around its spelling.
   ((panel_width - 5) / (widest + 3)).clamp(1, 12)

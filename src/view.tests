@@ -1,6 +1,7 @@
 // A Session runs the view with no terminal.
 import ./sound_file
 
+const down = "\x1b[B"
 const right = "\x1b[C"
 
 const sample_sounds = """
@@ -33,5 +34,31 @@ fn screen_after(groups: [Str]) -> Text {
 test "the screen shows the sounds, and the features of the one under the cursor" {
   expect screen_after([]).contains("p b m t d sh a")
   expect screen_after([]).contains("p: consonant labial stop")
-  expect screen_after([right, right]).contains("m: consonant labial voiced nasal")
+  expect screen_after(["\t", right, right]).contains("m: consonant labial voiced nasal")
+}
+
+test "Space asks for a feature, then for its absence, and then for neither" {
+  expect screen_after([down, " "]).contains("[+labial]")
+  expect screen_after([down, " "]).contains("│ p b m │")
+  expect screen_after([down, "  "]).contains("│ t d sh a │")
+  expect screen_after([down, "   "]).contains("Sounds: 7 of 7")
+}
+
+test "each chosen feature narrows the sounds further, and c brings them all back" {
+  keys = [down, "-", down, "+"]
+  expect screen_after(keys).contains("[+stop -labial]") and screen_after(keys).contains("│ t d │")
+  expect screen_after([down, "-", down, "+c"]).contains("Sounds: 7 of 7")
+}
+
+test "each feature shows how many of the remaining sounds have it" {
+  expect screen_after([]).contains("│ voiced 4 │")
+  expect screen_after([down, "+"]).contains("│ voiced 2 │")
+}
+
+test "it says when no sound is left" {
+  expect screen_after(["-", down, "+"]).contains("No sound fits all of those features.")
+}
+
+test "the cursor stays on its sound as others are hidden" {
+  expect screen_after(["\t", right, right, right, "\t", down, "-"]).contains("t: consonant stop")
 }

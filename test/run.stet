@@ -31,7 +31,7 @@ fn main() {
   terminal = Exec.stream(child, :input) else panic("it has no terminal")
   var screen = tui.Pane.new(80, 24, 0)
   wait_for(terminal, edit screen, "p: labial")
-  terminal.add("\x1b[C".bytes)
+  terminal.add("\t\x1b[C".bytes)
   wait_for(terminal, edit screen, "b: labial voiced")
   terminal.add("q".bytes)
 
