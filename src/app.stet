@@ -1,10 +1,13 @@
 // The state of the interface, and what the user can do to it. This knows nothing about the screen.
+import ./description { Description }
 import ./inventory { Choice, FeatureId, Inventory, SoundId }
 
 // The state is copied for each key, so the large parts are Frozen.
 pub type App {
   pub readonly inventory: Frozen<Inventory>,
   pub readonly chosen: List<Choice> = [],
+  // The marks are kept in their description, so the two can't disagree.
+  pub readonly description: Description? = none,
   pub feature_cursor: FeatureId = 0,
   // A position in `shown()`.
   pub sound_cursor: Size = 0,
@@ -35,9 +38,43 @@ pub fn App.cycle_choice(edit self, feature: FeatureId) {
 
 pub fn App.clear_choices(edit self) { @narrow_to([]) }
 
+// Chooses the description's features, to show what they select.
+pub fn App.choose_description(edit self) {
+  if @description is some(current) { @narrow_to(current.choices) }
+}
+
 // The cursor stays on its sound, if that's still shown.
 fn App.narrow_to(edit self, take choices: List<Choice>) {
   current = @sound_at_cursor()
   @chosen = choices
   @sound_cursor = @shown().find_where(sound => sound == current) else 0
+}
+
+pub fn App.is_marked(self, sound: SoundId) -> Bool {
+  @description is some(current) and current.marked.has(sound)
+}
+
+pub fn App.is_extra(self, sound: SoundId) -> Bool {
+  @description is some(current) and current.extras.has(sound)
+}
+
+pub fn App.toggle_mark(edit self, sound: SoundId) {
+  var marked = @marked()
+  if not marked.add(sound) { _ = marked.swap_remove(sound) }
+  @mark_only(marked)
+}
+
+pub fn App.mark_shown(edit self) { @mark_only(@marked().union(Set.of(@shown()))) }
+
+pub fn App.clear_marks(edit self) { @description = none }
+
+fn App.marked(self) -> Set<SoundId> {
+  if @description is some(current) { Set.of(current.marked) } else { Set() }
+}
+
+fn App.mark_only(edit self, marked: Set<SoundId>) {
+  if marked.is_empty() { return @clear_marks() }
+  var found = Description.new(@inventory, marked.keys().sorted())
+  while not found.is_shortest { found.improve() }
+  @description = found
 }

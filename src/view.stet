@@ -1,26 +1,42 @@
 // What the screen shows, and what each key does.
 import unicode
 import extra/term_ui as ui
-import extra/tui { Style }
+import extra/tui { Run, Style }
 import ./app { App }
+import ./description { Description }
 import ./inventory { Choice, FeatureId, Inventory, SoundId }
 
 const muted = Style { dim: true }
+const marked_style = Style { color: :green, bold: true }
+const extra_style = Style { color: :yellow }
 
 // This runs again after every key, so change the state only inside a handler.
 pub fn show(edit app: App) {
   ui.with_size((columns, _) => ui.row(height: :fill, () => {
     left_width = min(features_width(app.inventory), columns / 2)
     features_panel(edit app, left_width)
-    sounds_panel(edit app, columns - left_width)
+    ui.column(width: :fill, () => {
+      sounds_panel(edit app, columns - left_width)
+      description_panel(app)
+    })
   }))
 
-  if not app.chosen.is_empty() and ui.is_pressed(:char('c'), help: "show all") {
-    app.clear_choices()
+  if app.description is not none {
+    if ui.is_pressed(:char('u'), help: "use") { app.choose_description() }
+    if ui.is_pressed(:char('x'), help: "unmark") { app.clear_marks() }
   }
 
+  if ui.is_pressed(:char('a'), help: "mark all") { app.mark_shown() }
+  if not app.chosen.is_empty() and ui.is_pressed(:char('c'), help: "clear") { app.clear_choices() }
+
   if ui.is_pressed(:char('q'), help: "quit") { ui.quit() }
-  ui.key_help()
+  ui.row(gap: 2, () => {
+    ui.styled_text(
+      [Run { text: "tab", style: Style { bold: true } }, Run { text: " panel", style: muted }],
+      wraps: false,
+    )
+    ui.key_help()
+  })
 }
 
 // Leaves room for the border, a sign and a count around the longest name.
@@ -71,16 +87,27 @@ fn sounds_panel(edit app: App, width: Size) {
 
     ui.separator()
     across = tiles_across(app.inventory, width)
-    app.sound_cursor = ui.grid("sounds", shown.size, app.sound_cursor, across, at => {
-      ui.label(" {app.inventory.spelling(shown[at])}")
-    })
+    app.sound_cursor =
+      ui.grid("sounds", shown.size, app.sound_cursor, across, at => { sound_tile(app, shown[at]) })
 
     if app.sound_at_cursor() is some(sound) {
       ui.text("{app.inventory.spelling(sound)}: {app.inventory.feature_names(sound).join(" ")}")
+      if ui.is_pressed(:char(' '), help: "mark") { app.toggle_mark(sound) }
     } else {
       ui.text("No sound fits all of those features.")
     }
   })
+}
+
+fn sound_tile(app: App, sound: SoundId) {
+  spelling = app.inventory.spelling(sound)
+  if app.is_marked(sound) {
+    ui.label("●{spelling}", marked_style)
+  } else if app.is_extra(sound) {
+    ui.label("○{spelling}", extra_style)
+  } else {
+    ui.label(" {spelling}")
+  }
 }
 
 // Returns how many of the widest sound fit across a panel.
@@ -89,4 +116,32 @@ fn tiles_across(inventory: Inventory, panel_width: Size) -> ui.GridColumns {
 
   // The border, padding and scrollbar take 5 columns, and each tile has 3 around its spelling.
   ((panel_width - 5) / (widest + 3)).clamp(1, 12)
+}
+
+fn description_panel(app: App) {
+  ui.panel("Description", height: :percent(40), padding: (1, 0), () => {
+    if app.description is some(current) {
+      ui.scroll("description", () => description_text(app.inventory, current))
+    } else {
+      ui.text("Mark sounds to find the fewest features that describe them.", muted)
+    }
+  })
+}
+
+fn description_text(inventory: Inventory, current: Description) {
+  ui.text(inventory.notation(current.choices), Style { bold: true })
+  size = current.choices.size.with_noun("feature", "features")
+  ui.text("{size}, the fewest possible.", muted)
+  if current.extras.is_empty() {
+    ui.text("It selects exactly these sounds.")
+  } else {
+    ui.text("○ Unavoidable extras: {spellings(inventory, current.extras)}", extra_style)
+    ui.text("They fit everything that the marked sounds share.")
+  }
+
+  ui.text("● Marked: {spellings(inventory, current.marked)}", marked_style)
+}
+
+fn spellings(inventory: Inventory, sounds: [SoundId]) -> Text {
+  sounds.map(sound => inventory.spelling(sound)).join(" ")
 }

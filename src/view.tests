@@ -62,3 +62,33 @@ test "it says when no sound is left" {
 test "the cursor stays on its sound as others are hidden" {
   expect screen_after(["\t", right, right, right, "\t", down, "-"]).contains("t: consonant stop")
 }
+
+test "marking a natural group gives its shortest description" {
+  screen = screen_after(["\t ", right, " "])
+  expect screen.contains("│ ●p ●b m t d sh a │") and screen.contains("│ [+labial +stop] │")
+  expect screen.contains("2 features, the fewest possible.")
+  expect screen.contains("│ ● Marked: p b │") and screen.contains("selects exactly these sounds")
+}
+
+test "marking any other group names the extras" {
+  screen = screen_after(["\t ", right, right, " "])
+  expect screen.contains("│ ●p ○b ●m t d sh a │") and screen.contains("│ [+labial] │")
+  expect screen.contains("│ ○ Unavoidable extras: b │") and not screen.contains("exactly")
+}
+
+test "Space takes a mark off again, and x takes them all off" {
+  expect screen_after(["\t ", right, "  "]).contains("│ ● Marked: p │")
+  expect screen_after(["\t  "]).contains("Mark sounds to find")
+  expect screen_after(["ax"]).contains("Mark sounds to find")
+}
+
+test "a marks what's shown, and the description still answers for the hidden sounds" {
+  screen = screen_after(["+", down, "+ac"])
+  expect screen.contains("│ ●p ●b ●m t d sh a │") and screen.contains("│ [+labial] │")
+  expect screen_after(["\t ", right, right, " \x1b[Z", down, "-"]).contains("extras: b │")
+}
+
+test "u narrows the sounds by the description" {
+  screen = screen_after(["\t ", right, right, " u"])
+  expect screen.contains("Sounds: 3 of 7") and screen.contains("│ + labial 3 │")
+}
