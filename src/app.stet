@@ -1,6 +1,7 @@
 // The state of the interface, and what the user can do to it. This knows nothing about the screen.
 import ./description { Description }
 import ./inventory { Choice, FeatureId, Inventory, SoundId }
+import ./shortener { SharedDraft }
 
 // The state is copied for each key, so the large parts are Frozen.
 pub type App {
@@ -74,7 +75,8 @@ fn App.marked(self) -> Set<SoundId> {
 
 fn App.mark_only(edit self, marked: Set<SoundId>) {
   if marked.is_empty() { return @clear_marks() }
-  var found = Description.new(@inventory, marked.keys().sorted())
-  while not found.is_shortest { found.improve() }
-  @description = found
+  @description = Description.new(@inventory, marked.keys().sorted())
 }
+
+// Hands the shortener any new marks, and takes whatever it has found for them.
+pub fn App.consult_shortener(edit self) { @description = SharedDraft.exchange(@description) }

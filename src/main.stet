@@ -5,10 +5,12 @@ import cli
 import io
 import screen_io { ScreenIo }
 import system
+import tasks
 import terminal
 import extra/term_ui as ui
 import ./app { App }
 import ./lines { Mistakes }
+import ./shortener { Draft, SharedDraft }
 import ./sound_file
 import ./view
 
@@ -52,13 +54,24 @@ fn load(options: Options) -> App {
   App.new(inventory)
 }
 
+// Runs the view, with the search for shorter descriptions beside it.
+fn run_view(edit app: App) -> ui.Ending {
+  options = ui.Options { redraw_on: shortener.changed }
+  with SharedDraft = Draft.new() {
+    tasks.cancel_when(
+      () => ui.run(edit app, options, (edit state, edit provider) => with ui.View = edit provider {
+        state.consult_shortener()
+        view.show(edit state)
+      }),
+      () => shortener.run(),
+    )
+  }
+}
+
 // Takes over the terminal, runs the view until it ends, and then puts the terminal back.
 fn run_on_screen(edit app: App) -> ui.Ending {
-  (ending, received) = terminal.full_screen(time_to_stop, screen => with ScreenIo = screen.io() {
-    ui.run(edit app, (edit draft, edit provider) => with ui.View = edit provider {
-      view.show(edit draft)
-    })
-  })
+  (ending, received) =
+    terminal.full_screen(time_to_stop, screen => with ScreenIo = screen.io() { run_view(edit app) })
 
   // If a signal stopped the program, it exits by that signal once main has returned.
   if received is some(signal) { Signals.exit_with_signal(signal) }

@@ -61,3 +61,10 @@ test "a missing file is named" {
   Env.arguments = ["typo.txt"]
   expect main() == 1 and Log.lines == ["sounds: typo.txt: no such file or folder"]
 }
+
+test "the shortest description appears with no further key" {
+  run_as_written()  // If a key were lost, there would rightly be no description.
+  Stdin.after(1s, "\t ")
+  Stdin.after(2s, "q")
+  expect main() == 0 and Stdout.out.contains("1 feature, the fewest possible.")
+}

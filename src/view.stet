@@ -131,7 +131,12 @@ fn description_panel(app: App) {
 fn description_text(inventory: Inventory, current: Description) {
   ui.text(inventory.notation(current.choices), Style { bold: true })
   size = current.choices.size.with_noun("feature", "features")
-  ui.text("{size}, the fewest possible.", muted)
+  if current.is_shortest {
+    ui.text("{size}, the fewest possible.", muted)
+  } else {
+    ui.spinner("{size} so far. Looking for fewer…")
+  }
+
   if current.extras.is_empty() {
     ui.text("It selects exactly these sounds.")
   } else {

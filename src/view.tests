@@ -1,4 +1,5 @@
 // A Session runs the view with no terminal.
+import ./shortener { Draft, SharedDraft }
 import ./sound_file
 
 const down = "\x1b[B"
@@ -20,12 +21,23 @@ fn render(edit session: ui.Session, edit state: App) -> Text {
   session.render((edit provider) => with ui.View = edit provider { show(edit state) }).text()
 }
 
+// Does at once what the shortener does in the background.
+fn finish_search(edit state: App) {
+  var best = copy (state.description else return)
+  while not best.is_shortest { best.improve() }
+  with SharedDraft = Draft.new() {
+    _ = SharedDraft.exchange(best)
+    state.consult_shortener()
+  }
+}
+
 // Returns the text on the screen after each group of keys is typed, with runs of spaces closed up.
 fn screen_after(groups: [Str]) -> Text {
   var state = sample_app(), session = ui.Session.new((80, 24))
   for keys in groups {
     session.send_keys(keys)
     _ = render(edit session, edit state)
+    finish_search(edit state)
   }
 
   render(edit session, edit state).lines().map(line => line.words().list().join(" ")).join("\n")
@@ -91,4 +103,11 @@ test "a marks what's shown, and the description still answers for the hidden sou
 test "u narrows the sounds by the description" {
   screen = screen_after(["\t ", right, right, " u"])
   expect screen.contains("Sounds: 3 of 7") and screen.contains("│ + labial 3 │")
+}
+
+test "a description isn't called the shortest while the search goes on" {
+  var state = sample_app(), session = ui.Session.new((80, 24))
+  session.send_keys("\t ")
+  screen = render(edit session, edit state)
+  expect screen.contains("so far. Looking for fewer") and not screen.contains("fewest possible")
 }
