@@ -1,11 +1,13 @@
 // The state of the interface, and what the user can do to it. This knows nothing about the screen.
 import ./description { Description }
 import ./inventory { Choice, FeatureId, Inventory, SoundId }
+import ./lexicon { Lexicon }
 import ./shortener { SharedDraft }
 
 // The state is copied for each key, so the large parts are Frozen.
 pub type App {
   pub readonly inventory: Frozen<Inventory>,
+  pub readonly lexicon: Frozen<Lexicon>,
   pub readonly chosen: List<Choice> = [],
   // The marks are kept in their description, so the two can't disagree.
   pub readonly description: Description? = none,
@@ -14,7 +16,9 @@ pub type App {
   pub sound_cursor: Size = 0,
 }
 
-pub fn App.new(take inventory: Inventory) -> App { App { inventory: Frozen.of(inventory) } }
+pub fn App.new(take inventory: Inventory, take lexicon: Lexicon) -> App {
+  App { inventory: Frozen.of(inventory), lexicon: Frozen.of(lexicon) }
+}
 
 // Returns the sounds that the chosen features leave.
 pub fn App.shown(self) -> List<SoundId> { @inventory.select(@chosen) }

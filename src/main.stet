@@ -1,4 +1,4 @@
-// sounds SOUNDS
+// sounds SOUNDS [WORDS]
 //
 // Loads an invented language, and explores it on the terminal until the user quits.
 import cli
@@ -9,17 +9,20 @@ import tasks
 import terminal
 import extra/term_ui as ui
 import ./app { App }
+import ./lexicon { Lexicon }
 import ./lines { Mistakes }
 import ./shortener { Draft, SharedDraft }
 import ./sound_file
 import ./view
+import ./word_file
 
 // Finds the sounds that go together in an invented language.
 data Options {
   sounds: cli.File,  // a sound and its features on each line, as in "b labial stop voiced"
+  words: cli.File?,  // a word and any meaning on each line, as in "shala river"
 }
 
-Options is cli.Cli { sounds as "SOUNDS" }
+Options is cli.Cli { sounds as "SOUNDS", words as "WORDS" }
 
 // How long the program has to finish after a signal such as SIGTERM.
 const time_to_stop = 5s
@@ -51,7 +54,9 @@ fn load(options: Options) -> App {
     fail NotLoaded {}
   }
 
-  App.new(inventory)
+  words = options.words else return App.new(inventory, Lexicon {})
+  lexicon = load_file(words.path(), text => word_file.parse(text, inventory))
+  App.new(inventory, lexicon)
 }
 
 // Runs the view, with the search for shorter descriptions beside it.

@@ -6,10 +6,11 @@ import unix { FakeTerminal }
 fn disk_with_language() -> FakeDisk {
   var disk = FakeDisk.new()
   disk.files["sounds.txt"] = copy "p labial\nb labial voiced\na vowel voiced\n".bytes
+  disk.files["words.txt"] = copy "pa leaf\nba child\n".bytes
   disk
 }
 
-with Env = FakeEnv { vars: Map(), arguments: ["sounds.txt"] },
+with Env = FakeEnv { vars: Map(), arguments: ["sounds.txt", "words.txt"] },
   Fs, Disk = disk_with_language(),
   Log = FakeLog.new(),
   Signals = FakeSignals.new(),
@@ -67,4 +68,17 @@ test "the shortest description appears with no further key" {
   Stdin.after(1s, "\t ")
   Stdin.after(2s, "q")
   expect main() == 0 and Stdout.out.contains("1 feature, the fewest possible.")
+}
+
+test "a word with an unknown sound is reported, and isn't just left out" {
+  Fs.files["words.txt"] = copy "pa\npika\n".bytes
+  expect main() == 1
+  expect Log.lines == ["words.txt:2: in pika, no sound matches the start of ika"]
+}
+
+test "the word list is optional" {
+  run_as_written()  // If the q were lost, the program would rightly keep running.
+  Env.arguments = ["sounds.txt"]
+  Stdin.after(1s, "q")
+  expect main() == 0
 }

@@ -1,6 +1,7 @@
 // A Session runs the view with no terminal.
 import ./shortener { Draft, SharedDraft }
 import ./sound_file
+import ./word_file
 
 const down = "\x1b[B"
 const right = "\x1b[C"
@@ -15,7 +16,19 @@ const sample_sounds = """
   a  voiced
   """
 
-fn sample_app() -> App { App.new(sound_file.parse(sample_sounds)) }
+const sample_words = """
+  pata leaf
+  bata child
+  mata eye
+  tap
+  tab
+  pasha river
+  """
+
+fn sample_app() -> App {
+  language = sound_file.parse(sample_sounds)
+  App.new(language, word_file.parse(sample_words, language))
+}
 
 fn render(edit session: ui.Session, edit state: App) -> Text {
   session.render((edit provider) => with ui.View = edit provider { show(edit state) }).text()
