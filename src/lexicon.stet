@@ -9,7 +9,7 @@ pub data Lexicon { words: Map<List<SoundId>, Word> = Map() }
 // Two words, given by their sounds, that differ only at one position.
 pub data Pair { first: List<SoundId>, second: List<SoundId>, position: Size }
 
-spec fn is_pair(lexicon: Lexicon, pair: Pair, sound: SoundId, other: SoundId) -> Bool {
+pub spec fn is_pair(lexicon: Lexicon, pair: Pair, sound: SoundId, other: SoundId) -> Bool {
   lexicon.words.has(pair.first)
     and lexicon.words.has(pair.second)
     and pair.position < pair.first.size == pair.second.size
