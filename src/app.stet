@@ -1,8 +1,11 @@
 // The state of the interface, and what the user can do to it. This knows nothing about the screen.
+import ./contrasts { Neighbor }
 import ./description { Description }
 import ./inventory { Choice, FeatureId, Inventory, SoundId }
 import ./lexicon { Lexicon }
 import ./shortener { SharedDraft }
+
+pub data OpenSound { sound: SoundId, neighbors: Frozen<List<Neighbor>> }
 
 // The state is copied for each key, so the large parts are Frozen.
 pub type App {
@@ -11,9 +14,11 @@ pub type App {
   pub readonly chosen: List<Choice> = [],
   // The marks are kept in their description, so the two can't disagree.
   pub readonly description: Description? = none,
+  pub readonly opened: OpenSound? = none,
   pub feature_cursor: FeatureId = 0,
   // A position in `shown()`.
   pub sound_cursor: Size = 0,
+  pub neighbor_cursor: Size = 0,
 }
 
 pub fn App.new(take inventory: Inventory, take lexicon: Lexicon) -> App {
@@ -84,3 +89,11 @@ fn App.mark_only(edit self, marked: Set<SoundId>) {
 
 // Hands the shortener any new marks, and takes whatever it has found for them.
 pub fn App.consult_shortener(edit self) { @description = SharedDraft.exchange(@description) }
+
+pub fn App.open(edit self, sound: SoundId) {
+  neighbors = contrasts.neighbors(@inventory, @lexicon, sound)
+  @opened = OpenSound { sound, neighbors: Frozen.of(neighbors) }
+  @neighbor_cursor = 0
+}
+
+pub fn App.close(edit self) { @opened = none }

@@ -1,4 +1,5 @@
 // A language's sounds and their features.
+import unicode
 
 // Positions in an Inventory's two lists.
 pub type SoundId = Size
@@ -40,6 +41,11 @@ pub fn Inventory.select(self, choices: [Choice]) -> List<SoundId> {
 }
 
 pub fn Inventory.spelling(self, sound: SoundId) -> Str { @sounds[sound].spelling }
+
+// Returns how many columns the widest spelling takes.
+pub fn Inventory.spelling_width(self) -> Int {
+  @sounds.map(sound => unicode.display_width(sound.spelling)).max() else 0
+}
 
 pub fn Inventory.feature_names(self, sound: SoundId) -> List<Text> {
   var names = List<Text>()

@@ -5,6 +5,7 @@ import extra/tui { Run, Style }
 import ./app { App }
 import ./description { Description }
 import ./inventory { Choice, FeatureId, Inventory, SoundId }
+import ./sound_view
 
 const muted = Style { dim: true }
 const marked_style = Style { color: :green, bold: true }
@@ -12,6 +13,23 @@ const extra_style = Style { color: :yellow }
 
 // This runs again after every key, so change the state only inside a handler.
 pub fn show(edit app: App) {
+  if copy app.opened is some(opened) {
+    sound_view.show(edit app, opened)
+  } else {
+    overview(edit app)
+  }
+
+  if ui.is_pressed(:char('q'), help: "quit") { ui.quit() }
+
+  // The library handles Tab, and leaves it out of the help.
+  ui.row(gap: 2, () => {
+    tab = [Run { text: "tab", style: Style { bold: true } }, Run { text: " panel", style: muted }]
+    ui.styled_text(tab, wraps: false, width: :fixed(9))
+    ui.key_help()
+  })
+}
+
+fn overview(edit app: App) {
   ui.with_size((columns, _) => ui.row(height: :fill, () => {
     left_width = min(features_width(app.inventory), columns / 2)
     features_panel(edit app, left_width)
@@ -28,15 +46,6 @@ pub fn show(edit app: App) {
 
   if ui.is_pressed(:char('a'), help: "mark all") { app.mark_shown() }
   if not app.chosen.is_empty() and ui.is_pressed(:char('c'), help: "clear") { app.clear_choices() }
-
-  if ui.is_pressed(:char('q'), help: "quit") { ui.quit() }
-  ui.row(gap: 2, () => {
-    ui.styled_text(
-      [Run { text: "tab", style: Style { bold: true } }, Run { text: " panel", style: muted }],
-      wraps: false,
-    )
-    ui.key_help()
-  })
 }
 
 // Leaves room for the border, a sign and a count around the longest name.
@@ -91,8 +100,10 @@ fn sounds_panel(edit app: App, width: Size) {
       ui.grid("sounds", shown.size, app.sound_cursor, across, at => { sound_tile(app, shown[at]) })
 
     if app.sound_at_cursor() is some(sound) {
-      ui.text("{app.inventory.spelling(sound)}: {app.inventory.feature_names(sound).join(" ")}")
+      features = app.inventory.feature_names(sound).join(" ")
+      ui.column(height: :at_most(3), () => ui.text("{app.inventory.spelling(sound)}: {features}"))
       if ui.is_pressed(:char(' '), help: "mark") { app.toggle_mark(sound) }
+      if ui.is_pressed(:enter, help: "open") { app.open(sound) }
     } else {
       ui.text("No sound fits all of those features.")
     }
@@ -112,10 +123,8 @@ fn sound_tile(app: App, sound: SoundId) {
 
 // Returns how many of the widest sound fit across a panel.
 fn tiles_across(inventory: Inventory, panel_width: Size) -> ui.GridColumns {
-  widest = inventory.sounds.map(sound => unicode.display_width(sound.spelling)).max() else 0
-
   // The border, padding and scrollbar take 5 columns, and each tile has 3 around its spelling.
-  ((panel_width - 5) / (widest + 3)).clamp(1, 12)
+  ((panel_width - 5) / (inventory.spelling_width() + 3)).clamp(1, 12)
 }
 
 fn description_panel(app: App) {

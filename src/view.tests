@@ -4,6 +4,7 @@ import ./sound_file
 import ./word_file
 
 const down = "\x1b[B"
+const escape = "\x1b"
 const right = "\x1b[C"
 
 const sample_sounds = """
@@ -123,4 +124,25 @@ test "a description isn't called the shortest while the search goes on" {
   session.send_keys("\t ")
   screen = render(edit session, edit state)
   expect screen.contains("so far. Looking for fewer") and not screen.contains("fewest possible")
+}
+
+test "opening a sound lists its neighbors, and its pairs with the nearest" {
+  screen = screen_after(["\t\r"])
+  expect screen.contains("It tells apart 3 pairs of words. Top contrasts: b (2), m (1).")
+  expect screen.contains("│ b 1 2 ■■ [+voiced] │\n│ t 1 0 [-labial] │")
+  expect screen.contains("│ pata leaf ~ bata child │\n│ tap ~ tab │")
+}
+
+test "the pairs follow the selected neighbor" {
+  expect screen_after(["\t\r", down]).contains("No two words differ only by p and t.")
+  expect screen_after(["\t\r", down, down, down]).contains("│ pata leaf ~ mata eye │")
+}
+
+test "Enter opens a neighbor in turn" {
+  expect screen_after(["\t\r", "\r"]).contains("│ bata child ~ pata leaf │")
+}
+
+test "Escape goes back to the same sound, with the marks kept" {
+  screen = screen_after(["\t ", right, "\r", escape, " "])
+  expect screen.contains("│ ● Marked: p b │")
 }

@@ -1,0 +1,124 @@
+// The screen for an opened sound: its neighbors, and the word pairs for the one that's selected.
+import extra/term_ui as ui
+import extra/tui { Run, Style }
+import ./app { App, OpenSound }
+import ./contrasts { Neighbor }
+import ./inventory { Inventory, SoundId }
+
+const muted = Style { dim: true }
+const contrast_style = Style { color: :yellow, bold: true, underline: true }
+const bar_width = 8
+
+pub fn show(edit app: App, opened: OpenSound) {
+  spelling = copy app.inventory.spelling(opened.sound)
+  features = app.inventory.feature_names(opened.sound).join(" ")
+  ui.panel("Sound {spelling}", height: :at_most(7), padding: (1, 0), () => {
+    ui.text(summary(app, opened), Style { bold: true })
+    ui.text(if features.is_empty() { "It has none of the features." } else { features })
+  })
+
+  neighbors_panel(edit app, opened)
+  if opened.neighbors.get(app.neighbor_cursor) is some(neighbor) {
+    pairs_panel(app, opened.sound, neighbor)
+    if ui.is_pressed(:enter, help: "open neighbor") {
+      app.open(neighbor.sound)
+      ui.focus("neighbors")
+    }
+  }
+
+  if ui.is_pressed(:escape, help: "back") {
+    app.close()
+    ui.focus("sounds")
+  }
+}
+
+// Names the contrasts that the words depend on most, since those needn't be the nearest.
+fn summary(app: App, opened: OpenSound) -> Text {
+  if app.lexicon.words.is_empty() { return "No words are loaded, so there are no pairs to find." }
+  total = opened.neighbors.sum(neighbor => neighbor.pairs.size)
+  if total == 0 { return "No two words are told apart by this sound alone." }
+
+  counts = opened.neighbors.map(neighbor => (neighbor.sound, neighbor.pairs.size))
+  busiest = counts.filter(((_, count)) => count > 0).sorted_by(((_, count)) => -count)
+  named =
+    busiest.first_items(4).map(((sound, count)) => "{app.inventory.spelling(sound)} ({count})")
+  "It tells apart {total.with_noun("pair", "pairs")} of words. Top contrasts: {named.join(", ")}."
+}
+
+fn neighbors_panel(edit app: App, opened: OpenSound) {
+  most_pairs = opened.neighbors.map(neighbor => neighbor.pairs.size).max() else 0
+  columns = [
+    ui.TableColumn { title: "Sound", width: :fixed(max(app.inventory.spelling_width(), 5)) },
+    ui.TableColumn { title: "Distance", width: :fixed(8), align: :right },
+    ui.TableColumn { title: "Pairs", width: :fixed(6), align: :right },
+    ui.TableColumn { title: "", width: :fixed(bar_width) },
+    ui.TableColumn { title: "Differs by" },
+  ]
+
+  ui.panel("Neighbors, nearest first", height: :fill, padding: (1, 0), () => {
+    count = opened.neighbors.size
+    app.neighbor_cursor = ui.table_list(
+      "neighbors",
+      columns,
+      count,
+      app.neighbor_cursor,
+      (row, column) => {
+        neighbor_cell(app.inventory, opened.neighbors[row], column, most_pairs)
+      },
+    )
+  })
+}
+
+fn neighbor_cell(inventory: Inventory, neighbor: Neighbor, column: Size, most_pairs: Size) {
+  count = neighbor.pairs.size
+  match column {
+    0 => ui.label(inventory.spelling(neighbor.sound), Style { bold: true })
+    1 => ui.label("{neighbor.differences.size}", align: :right)
+    2 => ui.label("{count}", Style { dim: count == 0 }, align: :right)
+    3 => ui.label(bar(count, most_pairs), Style { color: :yellow })
+    _ if neighbor.differences.is_empty() => ui.label("nothing: they have the same features")
+    else => ui.label(inventory.notation(neighbor.differences))
+  }
+}
+
+// Each cell is one pair, until the longest bar would be too wide.
+fn bar(count: Size, most: Size) -> Text {
+  "■".repeat((count * bar_width).ceil_div(max(most, bar_width)))
+}
+
+fn pairs_panel(app: App, sound: SoundId, neighbor: Neighbor) {
+  first = app.inventory.spelling(sound)
+  second = app.inventory.spelling(neighbor.sound)
+  count = neighbor.pairs.size
+  title = "{first} ~ {second}: {count.with_noun("word pair", "word pairs")}"
+  ui.panel(title, height: :percent(35), padding: (1, 0), () => {
+    if count == 0 {
+      return ui.text("No two words differ only by {first} and {second}.", muted)
+    }
+
+    // Each contrast's list has its own name, so that it starts at the top.
+    ui.scroll_list("pairs {sound} {neighbor.sound}", count, at => ui.row(gap: 1, () => {
+      pair = neighbor.pairs[at]
+      ui.styled_text(word_runs(app, pair.first, pair.position), width: :fill)
+      ui.label("~", muted)
+      ui.styled_text(word_runs(app, pair.second, pair.position), width: :fill)
+    }))
+  })
+}
+
+// Returns the word as she wrote it, with the sound at `position` picked out, and then its meanings.
+fn word_runs(app: App, sounds: [SoundId], position: Size) -> List<Run> {
+  word = app.lexicon.words[sounds]
+  var start = 0, end = 0
+  for sound in sounds[..position + 1] {
+    start = word.spelling.skip(end, ".")
+    end = start + app.inventory.spelling(sound).size
+  }
+
+  [
+    Run { text: word.spelling[..start] },
+    Run { text: word.spelling[start..end], style: contrast_style },
+    Run { text: word.spelling[end..] },
+    Run { text: "  {word.meanings.join("; ")}", style: muted },
+  ]
+}
