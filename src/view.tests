@@ -146,3 +146,30 @@ test "Escape goes back to the same sound, with the marks kept" {
   screen = screen_after(["\t ", right, "\r", escape, " "])
   expect screen.contains("│ ● Marked: p b │")
 }
+
+type ScreenSide = Int where 1 <= it <= 90
+
+// The languages include one with a single sound, no features and no words.
+test "no keys or clicks break the screen, at any size" (
+  choices: List<u8>,
+  columns: ScreenSide,
+  rows: ScreenSide,
+  is_bare: Bool,
+) {
+  bare = sound_file.parse("a")
+  var state = if is_bare { App.new(bare, word_file.parse("", bare)) } else { sample_app() }
+  var session = ui.Session.new((columns, rows))
+  _ = render(edit session, edit state)
+  for choice in choices.first_items(40) {
+    events = session.active_events()
+    session.send_event(events[choice % events.size])
+    _ = render(edit session, edit state)
+    expect state.chosen.all(made => state.chosen.count(other => other.feature == made.feature) == 1)
+    expect state.shown().is_empty() or state.sound_at_cursor() is not none
+  }
+}
+
+test "keys that are typed ahead each act on the screen that the last one left" {
+  expect screen_after(["\t {right}\r{down}\r"]).contains("Sound d")
+  expect screen_after(["{down}+\t{right} c"]).contains("│ p ●b m t d sh a │")
+}

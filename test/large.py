@@ -1,0 +1,108 @@
+#!/usr/bin/env python3
+"""Runs the built program, PROGRAM, on languages far larger than anyone invents."""
+import fcntl
+import os
+import pty
+import random
+import re
+import select
+import struct
+import subprocess
+import termios
+import time
+
+TIME_LIMIT = 30
+CONTROL_SEQUENCE = re.compile(rb"\x1b\[[0-9;?<>]*[A-Za-z]")
+
+
+class Program:
+    def __init__(self, sounds, words):
+        for name, lines in [("sounds.txt", sounds), ("words.txt", words)]:
+            with open(name, "w") as file:
+                file.write("\n".join(lines))
+        self.terminal, child_end = pty.openpty()
+        fcntl.ioctl(child_end, termios.TIOCSWINSZ, struct.pack("HHHH", 30, 100, 0, 0))
+        self.process = subprocess.Popen(
+            [os.environ["PROGRAM"], "sounds.txt", "words.txt"],
+            stdin=child_end,
+            stdout=child_end,
+            env={**os.environ, "TERM": "xterm-256color"},
+        )
+        os.close(child_end)
+
+    def __enter__(self):
+        return self
+
+    def __exit__(self, *_):
+        self.process.kill()
+        self.process.wait()
+
+    def read(self):
+        if not select.select([self.terminal], [], [], 0.05)[0]:
+            return b""
+        try:
+            return os.read(self.terminal, 65536)
+        except OSError:  # The program has closed the terminal.
+            return b""
+
+    def expect(self, keys, text):
+        """Types the keys, and waits until the text is drawn."""
+        os.write(self.terminal, keys.encode())
+        start, output = time.monotonic(), b""
+        wanted = text.replace(" ", "").encode()
+        while wanted not in CONTROL_SEQUENCE.sub(b"", output).replace(b" ", b""):
+            assert time.monotonic() - start < TIME_LIMIT, f"never drew {text}: {output[-3000:]}"
+            output += self.read()
+        print(f"{time.monotonic() - start:5.2f} s  {text}")
+
+    def quit(self):
+        os.write(self.terminal, b"q")
+        start = time.monotonic()
+        while self.process.poll() is None:
+            assert time.monotonic() - start < TIME_LIMIT, "it didn't quit"
+            self.read()
+        assert self.process.returncode == 0
+
+
+def arbitrary_sounds(spellings, feature_count):
+    return [
+        " ".join([spelling] + [f"{random.choice('+-')}f{n}" for n in range(feature_count)])
+        for spelling in spellings
+    ]
+
+
+def many_words():
+    consonants = [first + second for first in "ptkbdgmnszfvlrjcxq" for second in ["", *"hwy'012"]]
+    vowels = list("aeiou")
+    words = {
+        tuple(random.choice(group) for group in [vowels, consonants] * random.randint(1, 4))
+        for _ in range(200_000)
+    }
+    pair_count = sum(
+        word[:at] + (other,) + word[at + 1 :] in words
+        for word in words
+        for at, sound in enumerate(word)
+        if sound == "a"
+        for other in "eiou"
+    )
+    lines = ["".join(word) + " a meaning" for word in sorted(words)]
+    with Program(arbitrary_sounds(vowels + consonants, 40), lines) as program:
+        program.expect("", "Sounds: 149 of 149")
+        program.expect("\t ", "the fewest possible")
+        program.expect("\r", f"It tells apart {pair_count:,} pairs")
+        program.quit()
+
+
+def a_search_that_would_take_hours():
+    with Program(arbitrary_sounds([f"s{n}" for n in range(3000)], 300), []) as program:
+        program.expect("", "Sounds: 3000 of 3000")
+        program.expect("\t ", "Looking for fewer")
+        time.sleep(0.5)
+        program.expect("a", "0 features, the fewest possible")
+        program.expect("x ", "Looking for fewer")
+        program.quit()
+
+
+random.seed(1)
+many_words()
+a_search_that_would_take_hours()
