@@ -138,19 +138,19 @@ fn description_panel(app: App) {
 }
 
 fn description_text(inventory: Inventory, current: Description) {
-  ui.text(inventory.notation(current.choices), Style { bold: true })
+  // The verdict comes first, so that a long description can't push it out of sight.
   size = current.choices.size.with_noun("feature", "features")
+  fit = if current.extras.is_empty() { "Exact" } else { "Not exact" }
   if current.is_shortest {
-    ui.text("{size}, the fewest possible.", muted)
+    ui.text("{fit}. {size}, the fewest possible.")
   } else {
-    ui.spinner("{size} so far. Looking for fewer…")
+    ui.spinner("{fit}. {size} so far. Looking for fewer…")
   }
 
-  if current.extras.is_empty() {
-    ui.text("It selects exactly these sounds.")
-  } else {
+  ui.text(inventory.notation(current.choices), Style { bold: true })
+  if not current.extras.is_empty() {
     ui.text("○ Unavoidable extras: {spellings(inventory, current.extras)}", extra_style)
-    ui.text("They fit everything that the marked sounds share.")
+    ui.text("They fit everything that the marked sounds share.", muted)
   }
 
   ui.text("● Marked: {spellings(inventory, current.marked)}", marked_style)

@@ -92,14 +92,15 @@ test "the cursor stays on its sound as others are hidden" {
 test "marking a natural group gives its shortest description" {
   screen = screen_after(["\t ", right, " "])
   expect screen.contains("│ ●p ●b m t d sh a │") and screen.contains("│ [+labial +stop] │")
-  expect screen.contains("2 features, the fewest possible.")
-  expect screen.contains("│ ● Marked: p b │") and screen.contains("selects exactly these sounds")
+  expect screen.contains("│ Exact. 2 features, the fewest possible.")
+  expect screen.contains("│ ● Marked: p b │") and not screen.contains("extras")
 }
 
 test "marking any other group names the extras" {
   screen = screen_after(["\t ", right, right, " "])
   expect screen.contains("│ ●p ○b ●m t d sh a │") and screen.contains("│ [+labial] │")
-  expect screen.contains("│ ○ Unavoidable extras: b │") and not screen.contains("exactly")
+  expect screen.contains("│ ○ Unavoidable extras: b │")
+    and screen.contains("│ Not exact. 1 feature")
 }
 
 test "Space takes a mark off again, and x takes them all off" {
@@ -172,4 +173,15 @@ test "no keys or clicks break the screen, at any size" (
 test "keys that are typed ahead each act on the screen that the last one left" {
   expect screen_after(["\t {right}\r{down}\r"]).contains("Sound d")
   expect screen_after(["{down}+\t{right} c"]).contains("│ p ●b m t d sh a │")
+}
+
+test "a very long description still shows its verdict, and scrolls to its extras" {
+  language = sound_file.parse(List.filled_by(100, n => "s{n} only{n}").join("\n") + "\nplain")
+  var state = App.new(language, word_file.parse("", language)), session = ui.Session.new((80, 24))
+  session.send_keys("\t {right} ")
+  _ = render(edit session, edit state)
+  finish_search(edit state)
+  expect render(edit session, edit state).contains("Not exact. 98 features, the fewest possible.")
+  session.send_keys("\t\x1b[F")
+  expect render(edit session, edit state).contains("Unavoidable extras: plain")
 }
