@@ -17,3 +17,20 @@
 5. The two words of a listed pair differ in exactly one position, and no such pair is missing.
 6. A sound's neighbors are listed nearest first.
 7. No sound or word in my files is silently dropped.
+
+## Other rules
+- Only one shortest description is shown. Among equals the search leans toward `+` features and
+  earlier ones, but doesn't promise them.
+- When there are extras, the description is the shortest that adds only those extras.
+- Marking every sound gives the empty description, `[]`.
+- Marks stay when their sounds are hidden, and a description always answers for all the sounds.
+- Neighbors that are equally near are ordered by most pairs, and then as in the file.
+- The longest spelling gives way if the rest of the word couldn't be read after it: with t, ts and
+  sh but no h, `tsha` is t, sh, a.
+- Capitals are different letters. An accented letter is the same however it was typed.
+- A sound's spelling can't contain a space, a dot or `#`.
+- Words with the same sounds are one word, with the first one's spelling and all of their meanings.
+- A mistake in a file, such as a repeated sound or a word with an unknown letter, stops the program
+  with exit code 1 before the screen opens. Every bad line of that file is listed. A file with no
+  sounds is refused too.
+- Nothing is saved, and the files are never changed.
