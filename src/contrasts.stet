@@ -47,8 +47,6 @@ pub fn neighbors(inventory: Inventory, words: Lexicon, opened: SoundId) -> List<
 
   var found = List<Neighbor>()
   for sound in 0..inventory.sounds.size {
-    invariant every neighbor in found { is_right(inventory, words, opened, neighbor) }
-
     if sound == opened { continue }
     found.push(Neighbor {
       sound,

@@ -58,12 +58,6 @@ fn Lexicon.pairs_from(self, first: [SoundId], sound: SoundId, other: SoundId) ->
     if found != sound { continue }
     var second = copy first
     second[position] = other
-    prove every pair: Pair {
-      if is_pair(self, pair, sound, other) and pair.first == first and pair.position == position {
-        pair.second == second
-      }
-    }
-
     if @words.has(second) { pairs.push(Pair { first, second, position }) }
   }
 

@@ -18,6 +18,7 @@ pub fn split(inventory: Inventory, text: [u8]) -> List<SoundId> {
   var sounds = List<SoundId>(), at = 0, furthest = 0
   var is_dead_end = List.filled(text.size + 1, false)
   while at < text.size {
+    // Going forward or back, the sounds so far spell just what has been read.
     invariant 0 <= at <= text.size and spelled(inventory, sounds) == text[..at]
 
     if longest_sound(inventory, text[at..], is_dead_end[at..]) is some(sound) {
