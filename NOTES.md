@@ -27,6 +27,7 @@
 - Neighbors that are equally near are ordered by most pairs, and then as in the file.
 - The longest spelling gives way if the rest of the word couldn't be read after it: with t, ts and
   sh but no h, `tsha` is t, sh, a.
+- A line ends at LF, CR LF, a lone CR, or any of Unicode's other line ends (VT, FF, NEL, LS, PS).
 - Capitals are different letters. An accented letter is the same however it was typed.
 - A sound's spelling can't contain a space, a dot or `#`.
 - Words with the same sounds are one word, with the first one's spelling and all of their meanings.

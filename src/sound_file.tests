@@ -31,6 +31,12 @@ test "comments, blank lines, CR LF and a byte-order mark are skipped" {
   expect parsed("\u{feff}# Stops\r\n\r\n  p\u{a0}stop  # as in spin\r\n") == ["p=stop"]
 }
 
+test "no kind of line end hides the next sound" {
+  end = each("\n", "\r\n", "\r", "\u{b}", "\u{c}", "\u{85}", "\u{2028}", "\u{2029}")
+  expect parsed("p stop{end}b voiced # as in bin{end}m") == ["p=stop", "b=voiced", "m="]
+  expect mistakes("p{end}{end}p") == ["3: the sound p is listed twice"]
+}
+
 test "capitals are different letters" { expect parsed("q stop\nQ stop") == ["q=stop", "Q=stop"] }
 
 test "every bad line is reported with its number" {

@@ -16,6 +16,10 @@ test "a line is a word and any meaning" {
     == ["a-sh-a=the  open sea", "h-a-s="]
 }
 
+test "a word after a lone CR isn't taken for a meaning" {
+  expect parsed("sa sun\rha moon\r") == ["s-a=sun", "h-a=moon"]
+}
+
 test "a dot separates letters that would be one sound" {
   expect parsed("asha\nas.ha") == ["a-sh-a=", "a-s-h-a="]
 }
