@@ -1,10 +1,15 @@
-// Reads a file that has one entry on each line, and gathers the mistakes in it.
+// Finds the entries in a file that has one on each line.
 import unicode
+
+// A line that isn't blank or a comment.
+pub data Entry { line_number: Int, first_word: Text, rest: Text }
 
 // What's wrong with one line.
 pub data BadLine { message: Text }
 
 pub data Mistake { line_number: Int, message: Text }
+
+// A reader goes on after a bad line, so that the whole file can be corrected at once.
 pub data Mistakes { all: List<Mistake> }
 
 // Unicode's line ends, apart from LF. Each also counts as a space, so one that wasn't taken for a
@@ -19,24 +24,39 @@ fn normalized(text: Str) -> Text {
   normal
 }
 
-// Calls `read_entry` for each line that isn't blank or a comment. It goes on after a bad line, so
-// that the whole file can be corrected at once.
-pub fn for_each_entry(text: Str, read_entry: fn(Str) fails BadLine) {
-  var mistakes = List<Mistake>()
-  normal = normalized(text)
-  for index, line in normal.lines() {
-    entry = unicode.trim(line.cut('#').0)
-    if entry.is_empty() { continue }
-    read_entry(entry) catch bad {
-      mistakes.push(Mistake { line_number: index + 1, message: bad.message })
-    }
+// Returns what comes before any comment, without the spaces around it.
+fn content(line: Str) -> Str { unicode.trim(line.cut('#').0) }
+
+// Returns an entry for each line that isn't blank or a comment.
+pub fn entries(text: Str) -> List<Entry> {
+  spec lines = normalized(text).lines()
+  claim every index, line in lines {
+    content(line).is_empty() or result.has(Entry.of(index + 1, content(line)))
   }
 
-  if not mistakes.is_empty() { fail Mistakes { all: mistakes } }
+  claim every entry in result {
+    lines.get(entry.line_number - 1) is some(line)
+      and not content(line).is_empty()
+      and entry == Entry.of(entry.line_number, content(line))
+  }
+
+  claim every at in 1..result.size { result[at - 1].line_number < result[at].line_number }
+
+  var found = List<Entry>()
+  normal = normalized(text)
+  for index, line in normal.lines() {
+    written = content(line)
+    if not written.is_empty() { found.push(Entry.of(index + 1, written)) }
+  }
+
+  found
 }
 
-// Splits an entry into its first word and the rest.
-pub fn cut_first_word(entry: Str) -> (Str, Str) {
-  (word, rest) = unicode.split_prefix_where(entry, char => not char.is_space())
-  (word, unicode.trim(rest))
+fn Entry.of(line_number: Int, written: Str) -> Entry {
+  (first_word, rest) = unicode.split_prefix_where(written, char => not char.is_space())
+  Entry { line_number, first_word, rest: unicode.trim(rest) }
+}
+
+pub fn Entry.mistake(self, bad: BadLine) -> Mistake {
+  Mistake { line_number: @line_number, message: bad.message }
 }

@@ -2,24 +2,29 @@
 // fricative -voiced".
 import unicode
 import ./inventory { FeatureId, Inventory, Sound }
-import ./lines { BadLine }
+import ./lines { BadLine, Entry, Mistake, Mistakes }
 
 pub fn parse(text: Str) -> Inventory {
-  var sounds = Map<Text, Sound>(), feature_ids = Map<Text, FeatureId>()
-  lines.for_each_entry(text, entry => {
-    (spelling, features) = lines.cut_first_word(entry)
-    if sounds.has(spelling) {
-      fail BadLine { message: "the sound {spelling} is listed twice" }
-    }
+  var sounds = Map<Text, Sound>(), feature_ids = Map<Text, FeatureId>(), mistakes = List<Mistake>()
+  for entry in lines.entries(text) {
+    add_sound(entry, edit sounds, edit feature_ids) catch bad { mistakes.push(entry.mistake(bad)) }
+  }
 
-    if spelling.contains(".") {
-      fail BadLine { message: "{spelling} has a dot, which is kept for separating sounds" }
-    }
-
-    sounds[spelling] = Sound { spelling, features: parse_features(features, edit feature_ids) }
-  })
-
+  if not mistakes.is_empty() { fail Mistakes { all: mistakes } }
   Inventory { features: feature_ids.keys(), sounds: sounds.values() }
+}
+
+fn add_sound(entry: Entry, edit sounds: Map<Text, Sound>, edit feature_ids: Map<Text, FeatureId>) {
+  spelling = entry.first_word
+  if sounds.has(spelling) {
+    fail BadLine { message: "the sound {spelling} is listed twice" }
+  }
+
+  if spelling.contains(".") {
+    fail BadLine { message: "{spelling} has a dot, which is kept for separating sounds" }
+  }
+
+  sounds[spelling] = Sound { spelling, features: parse_features(entry.rest, edit feature_ids) }
 }
 
 // Gives the next id to each feature that hasn't been seen before.

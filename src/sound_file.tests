@@ -1,5 +1,3 @@
-import ./lines { Mistakes }
-
 // Returns each sound as its spelling and the features that it has.
 fn parsed(text: Str) -> List<Text> {
   found = parse(text)

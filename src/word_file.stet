@@ -1,18 +1,72 @@
 // Reads the word list. Each line is a word and then any meaning, as in "shala river".
 import ./inventory { Inventory, SoundId }
 import ./lexicon { Lexicon, Word }
-import ./lines { BadLine }
+import ./lines { BadLine, Entry, Mistake, Mistakes }
 import ./spelling
 
-pub fn parse(text: Str, inventory: Inventory) -> Lexicon {
-  var words = Map<List<SoundId>, Word>()
-  lines.for_each_entry(text, entry => {
-    (written, meaning) = lines.cut_first_word(entry)
-    edit word = words.get_or_insert(sounds_of(written, inventory), Word { spelling: written })
-    if not meaning.is_empty() { word.meanings.push_unique(meaning) }
-  })
+// Says that the entry's word is there, with its meaning if it has one.
+spec fn is_kept(words: Map<List<SoundId>, Word>, entry: Entry, inventory: Inventory) -> Bool {
+  words.get(dotted_reading(entry.first_word, inventory)) is some(word)
+    and (entry.rest.is_empty() or word.meanings.has(entry.rest))
+}
 
+// Says that each word is spelled as an entry with its sounds is, and has only such entries'
+// meanings.
+spec fn are_from(words: Map<List<SoundId>, Word>, entries: [Entry], inventory: Inventory) -> Bool {
+  every sounds, word in words {
+    dotted_reading(word.spelling, inventory) == sounds
+      and (any entry in entries { entry.first_word == word.spelling })
+      and every meaning in word.meanings {
+        any entry in entries {
+          entry.rest == meaning and dotted_reading(entry.first_word, inventory) == sounds
+        }
+      }
+  }
+}
+
+pub fn parse(text: Str, inventory: Inventory) -> Lexicon {
+  spec listed = lines.entries(text)
+  claim succeeds == every entry in listed { is_word(entry.first_word, inventory) }
+
+  // No word or meaning is dropped, and none is made up.
+  claim if succeeds {
+    every entry in listed { is_kept(result.words, entry, inventory) }
+  }
+
+  claim if succeeds { are_from(result.words, listed, inventory) }
+
+  // Every bad line is reported, and no other.
+  claim if fails refusal {
+    refusal.all.map(mistake => mistake.line_number) == bad_lines(listed, inventory)
+  }
+
+  var words = Map<List<SoundId>, Word>(), mistakes = List<Mistake>()
+  entries = lines.entries(text)
+  for at, entry in entries {
+    invariant every earlier in entries[..at] {
+      if is_word(earlier.first_word, inventory) { is_kept(words, earlier, inventory) }
+    }
+
+    invariant are_from(words, entries, inventory)
+    invariant mistakes.map(mistake => mistake.line_number) == bad_lines(entries[..at], inventory)
+    invariant mistakes.is_empty()
+      == every earlier in entries[..at] { is_word(earlier.first_word, inventory) }
+
+    sounds = sounds_of(entry.first_word, inventory) catch bad {
+      mistakes.push(entry.mistake(bad))
+      continue
+    }
+
+    edit word = words.get_or_insert(sounds, Word { spelling: entry.first_word })
+    if not entry.rest.is_empty() { word.meanings.push_unique(entry.rest) }
+  }
+
+  if not mistakes.is_empty() { fail Mistakes { all: mistakes } }
   Lexicon { words }
+}
+
+spec fn bad_lines(entries: [Entry], inventory: Inventory) -> [Int] {
+  entries.filter(entry => not is_word(entry.first_word, inventory)).map(entry => entry.line_number)
 }
 
 // A dot keeps the letters on its two sides from being read as one sound.

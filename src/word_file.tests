@@ -1,4 +1,4 @@
-import ./lines { Mistakes }
+import ./drawn_file { DrawnFile, FileLayout, LineLayout }
 import ./sound_file
 
 fn sample() -> Inventory { sound_file.parse("s\nh\nsh\na\n\u{e3}") }
@@ -48,4 +48,75 @@ test "every word that can't be read is reported with its line" {
 test "any text is either read or refused" (text: Text) {
   found = parse(text, sample()) catch Mistakes(_) { return }
   expect found.words.all((sounds, _) => not sounds.is_empty())
+}
+
+// x is no sound's letter.
+table Letter   | typed: Str | normal: Str {
+  s            | "s"        | "s"
+  h            | "h"        | "h"
+  a            | "a"        | "a"
+  dot          | "."        | "."
+  whole_accent | "\u{e3}"   | "\u{e3}"
+  added_accent | "a\u{303}" | "\u{e3}"
+  x            | "x"        | "x"
+}
+
+table Meaning | text: Str {
+  missing     | ""
+  short       | "sa"
+  long        | "the  open sea, at dawn."
+}
+
+type Letters = List<Letter> where 1 <= it.size <= 4
+data DrawnWord { letters: Letters, meaning: Meaning, layout: LineLayout }
+
+fn DrawnWord.is_bad(self) -> Bool { @letters.has(:x) or @letters.all(letter => letter is :dot) }
+
+fn DrawnWord.spelling(self) -> Text { @letters.map(letter => letter.normal).join("") }
+
+// In the sample, s and h make one sound when they're side by side, and no other letters do.
+fn DrawnWord.sounds(self) -> List<SoundId> {
+  one_letter_each = @spelling().replace("sh", "S").replace(".", "")
+  one_letter_each.char_list().map(char => {
+    ['s', 'h', 'S', 'a', '\u{e3}'].find(char) else panic("{char} isn't a sound")
+  })
+}
+
+// Returns the file, and the numbers of its bad lines.
+fn file_of(drawn: [DrawnWord], layout: FileLayout) -> (Text, List<Int>) {
+  var file = DrawnFile.new(), bad = List<Int>()
+  for word in drawn {
+    typed = word.letters.map(letter => letter.typed).join("")
+    line_number = file.add(typed, word.meaning.text, word.layout)
+    if word.is_bad() { bad.push(line_number) }
+  }
+
+  (file.text(layout), bad)
+}
+
+test "a drawn list gives just its words, first spellings and meanings" (
+  drawn: List<DrawnWord>,
+  layout: FileLayout,
+) {
+  good = drawn.filter(word => not word.is_bad())
+  var expected = List<(List<SoundId>, Word)>()
+  for sounds, alike in good.group_by(word => word.sounds()) {
+    meanings = Set<Text>.of(
+      alike.filter(word => word.meaning is not :missing).map(word => word.meaning.text)
+    )
+    expected.push((sounds, Word { spelling: alike[0].spelling(), meanings: meanings.keys() }))
+  }
+
+  expect parse(file_of(good, layout).0, sample()).words.map((sounds, word) => (sounds, word))
+    == expected
+}
+
+test "a drawn list is refused for just its bad lines" (drawn: List<DrawnWord>, layout: FileLayout) {
+  (text, bad) = file_of(drawn, layout)
+  _ = parse(text, sample()) catch e {
+    expect e.all.map(mistake => mistake.line_number) == bad and not bad.is_empty()
+    return
+  }
+
+  expect bad.is_empty()
 }
