@@ -1,22 +1,121 @@
 // Reads the file of sounds. Each line is a spelling and then features, as in "sh
 // fricative -voiced".
+part sound_file_proofs
+
 import unicode
 import ./inventory { FeatureId, Inventory, Sound }
 import ./lines { BadLine, Entry, Mistake, Mistakes }
 
+// A feature as a line states it, such as voiced, +voiced or -voiced.
+data Statement { name: Text, is_present: Bool }
+
+spec fn is_written_as(said: Statement, word: [u8]) -> Bool {
+  name = said.name
+  is_signed =
+    name.starts_with("+") or name.starts_with("-") or name.starts_with("−") or name.starts_with("–")
+  name.size > 0
+    and not is_signed
+    and if said.is_present {
+      word == name or word == "+" + name
+    } else {
+      word == "-" + name or word == "−" + name or word == "–" + name
+    }
+}
+
+// Says that one of the words gives the feature this value.
+spec fn states(words: [Text], name: Text, is_present: Bool) -> Bool {
+  any word in words {
+    statement(word) is some(said) and said.name == name and said.is_present == is_present
+  }
+}
+
+// Says that each word states a feature, and that no two contradict each other.
+spec fn are_features(words: [Text]) -> Bool {
+  every word in words {
+    statement(word) is some(said) and not states(words, said.name, not said.is_present)
+  }
+}
+
+// Says that the flags are set for just the features that the words give, and that each feature that
+// they state has an id.
+spec fn has_just(flags: [Bool], words: [Text], names: [Text]) -> Bool {
+  flags.size <= names.size
+    and (every word in words { statement(word) is some(said) and names.has(said.name) })
+    and every feature, name in names { (flags.get(feature) == true) == states(words, name, true) }
+}
+
+spec fn match_entries(sounds: [Sound], entries: [Entry], names: [Text]) -> Bool {
+  sounds.size == entries.size and every at, sound in sounds {
+    sound.spelling == entries[at].first_word
+      and has_just(sound.features, feature_words(entries[at].rest), names)
+  }
+}
+
+spec fn is_good(entries: [Entry], at: Int) -> Bool {
+  entries.get(at) is some(entry)
+    and not entry.first_word.contains(".")
+    and are_features(feature_words(entry.rest))
+    and every earlier in entries[..at] { earlier.first_word != entry.first_word }
+}
+
+spec fn bad_lines(entries: [Entry], count: Int) -> [Int] {
+  range_list(0, count)
+    .filter(at => not is_good(entries, at))
+    .map(at => entries.get(at)?.line_number else 0)
+}
+
 pub fn parse(text: Str) -> Inventory {
-  var sounds = Map<Text, Sound>(), feature_ids = Map<Text, FeatureId>(), mistakes = List<Mistake>()
-  for entry in lines.entries(text) {
-    add_sound(entry, edit sounds, edit feature_ids) catch bad { mistakes.push(entry.mistake(bad)) }
+  spec listed = lines.entries(text)
+  claim succeeds == every at in 0..listed.size { is_good(listed, at) }
+
+  // Each line gives one sound, which has just the features of that line.
+  claim if succeeds { match_entries(result.sounds, listed, result.features) }
+
+  // No two sounds are spelled alike, and no two features have one name.
+  claim if succeeds {
+    result.sounds.all_distinct(sound => sound.spelling)
+      and result.features.all_distinct(name => name)
+  }
+
+  // Every bad line is reported, and no other.
+  claim if fails refusal {
+    refusal.all.map(mistake => mistake.line_number) == bad_lines(listed, listed.size)
+  }
+
+  // `spellings` has those of bad lines too, so that a repeat of one is reported in the same run.
+  var sounds = List<Sound>(), spellings = Set<Text>(), feature_ids = Map<Text, FeatureId>()
+  var mistakes = List<Mistake>()
+  entries = lines.entries(text)
+  for at, entry in entries {
+    invariant are_numbered(feature_ids)
+    invariant every spelling: Text {
+      spellings.has(spelling) == any earlier in entries[..at] { earlier.first_word == spelling }
+    }
+
+    invariant mistakes.map(mistake => mistake.line_number) == bad_lines(entries, at)
+    invariant mistakes.is_empty() == every earlier in 0..at { is_good(entries, earlier) }
+    invariant if mistakes.is_empty() { match_entries(sounds, entries[..at], names_of(feature_ids)) }
+
+    spec known = names_of(feature_ids)
+    is_repeat = not spellings.add(entry.first_word)
+    sound = parse_sound(entry, is_repeat, edit feature_ids) catch bad {
+      mistakes.push(entry.mistake(bad))
+      continue
+    }
+
+    proof new_names_are_lacked(sounds, entries[..at], known, names_of(feature_ids))
+    sounds.push(sound)
   }
 
   if not mistakes.is_empty() { fail Mistakes { all: mistakes } }
-  Inventory { features: feature_ids.keys(), sounds: sounds.values() }
+  Inventory { features: feature_ids.keys(), sounds }
 }
 
-fn add_sound(entry: Entry, edit sounds: Map<Text, Sound>, edit feature_ids: Map<Text, FeatureId>) {
+fn parse_sound(entry: Entry, is_repeat: Bool, edit feature_ids: Map<Text, FeatureId>) -> Sound {
+  proved require are_numbered(feature_ids)
+
   spelling = entry.first_word
-  if sounds.has(spelling) {
+  if is_repeat {
     fail BadLine { message: "the sound {spelling} is listed twice" }
   }
 
@@ -24,19 +123,39 @@ fn add_sound(entry: Entry, edit sounds: Map<Text, Sound>, edit feature_ids: Map<
     fail BadLine { message: "{spelling} has a dot, which is kept for separating sounds" }
   }
 
-  sounds[spelling] = Sound { spelling, features: parse_features(entry.rest, edit feature_ids) }
+  Sound { spelling, features: parse_features(feature_words(entry.rest), edit feature_ids) }
+}
+
+fn feature_words(text: Str) -> List<Text> {
+  unicode.words(text.replace(",", " ")).map(word => copy word)
 }
 
 // Gives the next id to each feature that hasn't been seen before.
-fn parse_features(text: Str, edit feature_ids: Map<Text, FeatureId>) -> List<Bool> {
+fn parse_features(words: [Text], edit feature_ids: Map<Text, FeatureId>) -> List<Bool> {
+  proved require are_numbered(feature_ids)
+  claim are_numbered(feature_ids) and names_of(old feature_ids).is_prefix_of(names_of(feature_ids))
+  claim succeeds == are_features(words)
+  claim if succeeds { has_just(result, words, names_of(feature_ids)) }
+
   var stated = Map<FeatureId, Bool>()
-  for word in unicode.words(text.replace(",", " ")) {
-    (sign, name) = unicode.split_prefix_where(word, char => char is '+' | '-' | '−' | '–')
-    if name.is_empty() or sign.char_count() > 1 {
-      fail BadLine { message: "expected a feature such as voiced or -voiced, but found {word}" }
+  for at, word in words {
+    invariant are_numbered(feature_ids)
+      and names_of(old feature_ids).is_prefix_of(names_of(feature_ids))
+    invariant every feature, _ in stated { feature < feature_ids.size }
+    invariant every earlier in words[..at] {
+      statement(earlier) is some(said)
+        and feature_ids.get(said.name) is some(feature)
+        and stated.get(feature) == said.is_present
     }
 
-    is_present = sign is "" | "+"
+    invariant every name, feature in feature_ids {
+      if stated.get(feature) is some(is_present) { states(words, name, is_present) }
+    }
+
+    Statement { name, is_present } = statement(word) else fail BadLine {
+      message: "expected a feature such as voiced or -voiced, but found {word}",
+    }
+
     next_id = feature_ids.size
     feature = feature_ids.get_or_insert(name, next_id)
     if stated.get_or_insert(feature, is_present) != is_present {
@@ -45,4 +164,23 @@ fn parse_features(text: Str, edit feature_ids: Map<Text, FeatureId>) -> List<Boo
   }
 
   List.filled_by(feature_ids.size, feature => stated.get(feature) == true)
+}
+
+// Returns none unless the word is a name, with at most one sign before it.
+fn statement(word: Str) -> Statement? {
+  claim every said: Statement { (result == said) == is_written_as(said, word) }
+
+  sign = sign_of(word)
+  name = word[sign.size..]
+  if name.is_empty() or not sign_of(name).is_empty() { return none }
+  Statement { name, is_present: sign is "" | "+" }
+}
+
+// A word processor may have turned a hyphen into a minus sign or a dash.
+fn sign_of(word: Str) -> Str {
+  for sign in ["+", "-", "−", "–"] {
+    if word.starts_with(sign) { return sign }
+  }
+
+  ""
 }

@@ -1,3 +1,5 @@
+import ./drawn_file { DrawnFile, FileLayout, LineLayout }
+
 // Returns each sound as its spelling and the features that it has.
 fn parsed(text: Str) -> List<Text> {
   found = parse(text)
@@ -47,6 +49,13 @@ test "every bad line is reported with its number" {
   ]
 }
 
+test "a repeat is reported even if the first line is bad too" {
+  expect mistakes("p +\np") == [
+    "1: expected a feature such as voiced or -voiced, but found +",
+    "2: the sound p is listed twice",
+  ]
+}
+
 test "an accent is the same whether or not it was typed separately" {
   expect mistakes("\u{e3}\na\u{303}") == ["2: the sound \u{e3} is listed twice"]
 }
@@ -54,4 +63,117 @@ test "an accent is the same whether or not it was typed separately" {
 test "any text is either read or refused" (text: Text) {
   found = parse(text) catch Mistakes(_) { return }
   expect found.sounds.all(sound => not sound.spelling.is_empty())
+}
+
+table Spelling | typed: Str | normal: Str {
+  s            | "s"        | "s"
+  capital      | "S"        | "S"
+  sh           | "sh"       | "sh"
+  sign         | "-"        | "-"
+  feature_name | "low"      | "low"
+  whole_accent | "\u{e3}"   | "\u{e3}"
+  added_accent | "a\u{303}" | "\u{e3}"
+  dotted       | "t.s"      | "t.s"
+}
+
+table Name   | text: Str {
+  low        | "low"
+  lower      | "lower"
+  hyphenated | "mid-low"
+  accented   | "ferm\u{e9}"
+  missing    | ""
+}
+
+table Sign | text: Str | is_present: Bool {
+  bare     | ""        | true
+  plus     | "+"       | true
+  hyphen   | "-"       | false
+  minus    | "−"       | false
+  dash     | "–"       | false
+  doubled  | "+-"      | false
+}
+
+table Separator | text: Str {
+  space         | " "
+  comma         | ","
+  both          | " , "
+  no_break      | "\u{a0}"
+}
+
+data DrawnFeature { sign: Sign, name: Name, separator: Separator }
+  where not (sign is :bare and name is :missing)
+
+type DrawnFeatures = List<DrawnFeature> where it.size <= 5
+data DrawnSound { spelling: Spelling, features: DrawnFeatures, layout: LineLayout }
+
+fn DrawnFeature.is_bad(self, earlier: [DrawnFeature]) -> Bool {
+  @name is :missing
+    or @sign is :doubled
+    or earlier.any(other => other.name == @name and other.sign.is_present != @sign.is_present)
+}
+
+fn DrawnSound.is_bad(self, earlier: [DrawnSound]) -> Bool {
+  @spelling is :dotted
+    or earlier.any(other => other.spelling.normal == @spelling.normal)
+    or any at, feature in @features { feature.is_bad(@features[..at]) }
+}
+
+// Leaves out each feature and sound that would be a mistake.
+fn corrected(drawn: [DrawnSound]) -> List<DrawnSound> {
+  var good = List<DrawnSound>()
+  for sound in drawn {
+    var features = List<DrawnFeature>()
+    for feature in sound.features {
+      if not feature.is_bad(features) { features.push(feature) }
+    }
+
+    candidate = DrawnSound { ..sound, features }
+    if not candidate.is_bad(good) { good.push(candidate) }
+  }
+
+  good
+}
+
+// Returns the file, and the numbers of its bad lines.
+fn file_of(drawn: [DrawnSound], layout: FileLayout) -> (Text, List<Int>) {
+  var file = DrawnFile.new(), bad = List<Int>()
+  for at, sound in drawn {
+    features = sound.features.map(
+      feature => "{feature.sign.text}{feature.name.text}{feature.separator.text}"
+    )
+    line_number = file.add(sound.spelling.typed, features.join(""), sound.layout)
+    if sound.is_bad(drawn[..at]) { bad.push(line_number) }
+  }
+
+  (file.text(layout), bad)
+}
+
+test "each sound of a drawn file gets just the features of its line" (
+  drawn: List<DrawnSound>,
+  layout: FileLayout,
+) {
+  good = corrected(drawn)
+  found = parse(file_of(good, layout).0)
+  names = Set<Text>.of(good.flat_map(sound => sound.features.map(feature => feature.name.text)))
+  expect found.features == names.keys()
+  expect found.sounds.map(sound => sound.spelling) == good.map(sound => copy sound.spelling.normal)
+  for id, sound in good {
+    for feature, name in found.features {
+      expect found.sounds[id].has(feature)
+        == sound.features.any(given => given.name.text == name and given.sign.is_present)
+    }
+  }
+}
+
+test "a drawn file is refused for just its bad lines" (
+  drawn: List<DrawnSound>,
+  layout: FileLayout,
+) {
+  (text, bad) = file_of(drawn, layout)
+  _ = parse(text) catch e {
+    expect e.all.map(mistake => mistake.line_number) == bad and not bad.is_empty()
+    return
+  }
+
+  expect bad.is_empty()
 }
