@@ -28,11 +28,17 @@ pub fn Lexicon.pairs(self, sound: SoundId, other: SoundId) -> List<Pair> {
     if is_pair(self, pair, sound, other) { result.has(pair) }
   }
 
+  // No two words are paired twice.
+  claim result.all_distinct(pair => (pair.first, pair.second))
+
   var pairs = List<Pair>()
   for first, _ in @words {
     invariant every pair: Pair {
       if is_pair(self, pair, sound, other) and not _rest.has(pair.first) { pairs.has(pair) }
     }
+
+    invariant pairs.all_distinct(pair => (pair.first, pair.second))
+    invariant every pair in pairs { not _rest.has(pair.first) }
 
     if first.has(sound) { pairs.append(@pairs_from(first, sound, other)) }
   }
@@ -47,6 +53,9 @@ fn Lexicon.pairs_from(self, first: [SoundId], sound: SoundId, other: SoundId) ->
     if is_pair(self, pair, sound, other) and pair.first == first { result.has(pair) }
   }
 
+  claim every pair in result { pair.first == first }
+  claim result.all_distinct(pair => (pair.first, pair.second))
+
   var pairs = List<Pair>()
   for position, found in first {
     invariant every pair: Pair {
@@ -54,6 +63,8 @@ fn Lexicon.pairs_from(self, first: [SoundId], sound: SoundId, other: SoundId) ->
         pairs.has(pair)
       }
     }
+
+    invariant every pair in pairs { pair.position < position }
 
     if found != sound { continue }
     var second = copy first
