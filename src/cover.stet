@@ -43,6 +43,13 @@ pub fn find(
     has_no_cover(sounds, allowed, outsiders, limit)
   }
 
+  // No choice is there twice, since each rules out a sound that the later ones let through.
+  claim if result is some(found) {
+    found.all_distinct(choice => choice) and every choice in found {
+      any outsider in outsiders { not fits(sounds, outsider, choice) }
+    }
+  }
+
   if outsiders.is_empty() { return List<Choice>() }
   if limit == 0 { return none }
 
@@ -77,7 +84,7 @@ pub fn find(
 fn most_promising(sounds: [Sound], allowed: [Choice], outsiders: [SoundId]) -> Choice? {
   require not outsiders.is_empty()
   claim if result is some(choice) {
-    allowed.has(choice)
+    allowed.has(choice) and any outsider in outsiders { not fits(sounds, outsider, choice) }
   } else {
     any outsider in outsiders {
       every choice in allowed { fits(sounds, outsider, choice) }

@@ -17,6 +17,8 @@ pub type Description {
   claim selects_exactly(@inventory, @choices, @marked, @extras)
   claim every extra in @extras { extra < @inventory.sounds.size and not @marked.has(extra) }
 
+  claim @choices.all_distinct(choice => choice) and @extras.all_distinct(extra => extra)
+
   // The extras are unavoidable: any features that select the marked sounds select them too.
   claim every other: List<Choice> {
     if selects_all(@inventory, other, @marked) { selects_all(@inventory, other, @extras) }

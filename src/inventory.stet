@@ -32,6 +32,9 @@ pub fn Inventory.select(self, choices: [Choice]) -> List<SoundId> {
         and every choice in choices { @sounds[sound].has(choice.feature) == choice.is_present })
   }
 
+  claim every at in 1..result.size { result[at - 1] < result[at] }
+  claim result.all_distinct(sound => sound)
+
   var selected = List<SoundId>()
   for id, sound in @sounds {
     if sound.fits_all(choices) { selected.push(id) }
