@@ -20,13 +20,63 @@ pub type App {
   pub sound_cursor: Size = 0,
   pub neighbor_cursor: Size = 0,
 }
+  // Only real features are chosen, and none is both required and forbidden.
+  claim are_choices(@inventory, @chosen)
+
+  // The description is about this language, and has each marked sound once, in the file's order.
+  claim if @description is some(current) {
+    current.inventory == @inventory
+      and not current.marked.is_empty()
+      and every at in 1..current.marked.size { current.marked[at - 1] < current.marked[at] }
+  }
+
+  // The neighbors are those of the sound that's open.
+  claim if @opened is some(open) {
+    contrasts.are_neighbors(@inventory, @lexicon, open.sound, open.neighbors)
+  }
+
+  // Nothing else changes her marks or her choices, and nothing at all changes her language.
+  claim every method except [toggle_mark, mark_shown, clear_marks, mark_only] {
+    @description?.marked == (old @description)?.marked
+  }
+
+  claim every method except [
+    toggle_choice,
+    cycle_choice,
+    clear_choices,
+    choose_description,
+    narrow_to,
+  ] { @chosen == old @chosen }
+
+  claim every method {
+    identical(@inventory, old @inventory) and identical(@lexicon, old @lexicon)
+  }
+
+spec fn are_choices(inventory: Inventory, choices: [Choice]) -> Bool {
+  choices.all_distinct(choice => choice.feature)
+    and every choice in choices { choice.feature < inventory.features.size }
+}
 
 pub fn App.new(take inventory: Inventory, take lexicon: Lexicon) -> App {
+  claim result.chosen.is_empty() and result.description is none
+  claim result.inventory.value == old inventory and identical(result.lexicon.value, old lexicon)
+
   App { inventory: Frozen.of(inventory), lexicon: Frozen.of(lexicon) }
 }
 
 // Returns the sounds that the chosen features leave.
-pub fn App.shown(self) -> List<SoundId> { @inventory.select(@chosen) }
+pub fn App.shown(self) -> List<SoundId> {
+  claim every sound: SoundId {
+    result.has(sound)
+      == (sound < @inventory.sounds.size and every choice in @chosen {
+        @inventory.sounds[sound].has(choice.feature) == choice.is_present
+      })
+  }
+
+  claim result.all_distinct(sound => sound)
+
+  @inventory.select(@chosen)
+}
 
 pub fn App.sound_at_cursor(self) -> SoundId? { @shown().get(@sound_cursor) }
 
@@ -36,6 +86,16 @@ pub fn App.choice_for(self, feature: FeatureId) -> Choice? {
 
 // Makes this choice in place of any other about its feature, or drops it if it's made already.
 pub fn App.toggle_choice(edit self, choice: Choice) {
+  require choice.feature < @inventory.features.size
+  claim every other: Choice {
+    @chosen.has(other)
+      == if other.feature == choice.feature {
+        other == choice and not (old @chosen).has(choice)
+      } else {
+        (old @chosen).has(other)
+      }
+  }
+
   var choices = @chosen.filter(other => other.feature != choice.feature)
   if not @chosen.has(choice) { choices.push(choice) }
   @narrow_to(choices)
@@ -43,18 +103,36 @@ pub fn App.toggle_choice(edit self, choice: Choice) {
 
 // Goes from no choice to +feature, to -feature, and back to none.
 pub fn App.cycle_choice(edit self, feature: FeatureId) {
+  require feature < @inventory.features.size
+
+  spec has = Choice { feature, is_present: true }
+  spec lacks = Choice { feature, is_present: false }
+  claim @chosen.has(has) == not ((old @chosen).has(has) or (old @chosen).has(lacks))
+  claim @chosen.has(lacks) == (old @chosen).has(has)
+  claim every other: Choice {
+    other.feature == feature or @chosen.has(other) == (old @chosen).has(other)
+  }
+
   @toggle_choice(Choice { feature, is_present: @choice_for(feature) is none })
 }
 
-pub fn App.clear_choices(edit self) { @narrow_to([]) }
+pub fn App.clear_choices(edit self) {
+  claim @chosen.is_empty()
+
+  @narrow_to([])
+}
 
 // Chooses the description's features, to show what they select.
 pub fn App.choose_description(edit self) {
+  claim @chosen == if @description is some(current) { current.choices } else { old @chosen }
+
   if @description is some(current) { @narrow_to(current.choices) }
 }
 
 // The cursor stays on its sound, if that's still shown.
 fn App.narrow_to(edit self, take choices: List<Choice>) {
+  proved require are_choices(@inventory, choices)
+
   current = @sound_at_cursor()
   @chosen = choices
   @sound_cursor = @shown().find_where(sound => sound == current) else 0
@@ -69,20 +147,36 @@ pub fn App.is_extra(self, sound: SoundId) -> Bool {
 }
 
 pub fn App.toggle_mark(edit self, sound: SoundId) {
+  claim every other: SoundId {
+    @is_marked(other) == ((old self).is_marked(other) != (other == sound))
+  }
+
   var marked = @marked()
   if not marked.add(sound) { _ = marked.swap_remove(sound) }
   @mark_only(marked)
 }
 
-pub fn App.mark_shown(edit self) { @mark_only(@marked().union(Set.of(@shown()))) }
+pub fn App.mark_shown(edit self) {
+  claim every sound: SoundId {
+    @is_marked(sound) == ((old self).is_marked(sound) or (old self).shown().has(sound))
+  }
 
-pub fn App.clear_marks(edit self) { @description = none }
+  @mark_only(@marked().union(Set.of(@shown())))
+}
+
+pub fn App.clear_marks(edit self) {
+  claim @description is none
+
+  @description = none
+}
 
 fn App.marked(self) -> Set<SoundId> {
   if @description is some(current) { Set.of(current.marked) } else { Set() }
 }
 
 fn App.mark_only(edit self, marked: Set<SoundId>) {
+  claim every sound: SoundId { @is_marked(sound) == marked.has(sound) }
+
   if marked.is_empty() { return @clear_marks() }
   @description = Description.new(@inventory, marked.keys().sorted())
 }
@@ -91,6 +185,8 @@ fn App.mark_only(edit self, marked: Set<SoundId>) {
 pub fn App.consult_shortener(edit self) { @description = SharedDraft.exchange(@description) }
 
 pub fn App.open(edit self, sound: SoundId) {
+  claim @opened?.sound == sound
+
   neighbors = contrasts.neighbors(@inventory, @lexicon, sound)
   @opened = OpenSound { sound, neighbors: Frozen.of(neighbors) }
   @neighbor_cursor = 0

@@ -54,6 +54,22 @@ spec fn comes_before(a: Neighbor, b: Neighbor) -> Bool {
   if a.pairs.size != b.pairs.size { a.pairs.size > b.pairs.size } else { a.sound < b.sound }
 }
 
+// Says that `found` has each of the other sounds once, with its differences and pairs, in order.
+pub spec fn are_neighbors(
+  inventory: Inventory,
+  words: Lexicon,
+  opened: SoundId,
+  found: [Neighbor],
+) -> Bool {
+  opened < inventory.sounds.size
+    and found.size == inventory.sounds.size - 1
+    and found.all_distinct(neighbor => neighbor.sound)
+    and (every neighbor in found {
+      neighbor.sound != opened and is_right(inventory, words, opened, neighbor)
+    })
+    and every at in 1..found.size { comes_before(found[at - 1], found[at]) }
+}
+
 // Returns all the other sounds, nearest first.
 pub fn neighbors(inventory: Inventory, words: Lexicon, opened: SoundId) -> List<Neighbor> {
   require opened < inventory.sounds.size
@@ -69,7 +85,7 @@ pub fn neighbors(inventory: Inventory, words: Lexicon, opened: SoundId) -> List<
       <= distance(inventory, opened, result[at].sound)
   }
 
-  claim every at in 1..result.size { comes_before(result[at - 1], result[at]) }
+  claim are_neighbors(inventory, words, opened, result)
 
   var found = List<Neighbor>()
   for sound in 0..inventory.sounds.size {

@@ -5,7 +5,7 @@ import ./inventory { Choice, Inventory, SoundId }
 // The best description that's been found so far for some marked sounds. Its extras are final from
 // the start, and `improve` only makes it shorter.
 pub type Description {
-  inventory: Frozen<Inventory>,
+  pub readonly inventory: Frozen<Inventory>,
   pub readonly marked: List<SoundId>,
   pub readonly choices: List<Choice>,
   pub readonly extras: List<SoundId>,

@@ -7,35 +7,42 @@ import ./description { Description }
 // Woken whenever the draft changes.
 pub const changed = tasks.Notify.new()
 
-// Holds the best description of the marks that the screen last had.
-pub type Draft { best: Description? = none }
+pub port SharedDraft {
+  // Makes these marks the ones to work on, and returns the best description of them so far.
+  exchange(current: Description?) -> Description?
+    claim result?.marked == current?.marked and result?.inventory == current?.inventory
 
-pub shared port SharedDraft = Draft { exchange, unfinished, is_wanted, offer }
+  unfinished() readonly -> Description?
+  is_wanted(description: Description) readonly -> Bool
+  offer(take improved: Description)
+}
+
+// Holds the best description of the marks that the screen last had.
+pub shared type Draft { best: Description? = none }
 
 pub fn Draft.new() -> Draft { Draft {} }
 
-// Makes these marks the ones to work on, and returns the best description of them so far.
-pub fn Draft.exchange(edit self, current: Description?) -> Description? {
-  claim result?.marked == current?.marked
+pub Draft is SharedDraft {
+  fn exchange(edit self, current: Description?) -> Description? {
+    if @best?.marked != current?.marked or @best?.inventory != current?.inventory {
+      @best = current
+      changed.wake_all()
+    }
 
-  if @best?.marked != current?.marked {
-    @best = current
-    changed.wake_all()
+    @best
   }
 
-  @best
-}
+  fn unfinished(self) -> Description? {
+    if @best is some(best) and not best.is_shortest { best } else { none }
+  }
 
-fn Draft.unfinished(self) -> Description? {
-  if @best is some(best) and not best.is_shortest { best } else { none }
-}
+  fn is_wanted(self, description: Description) -> Bool { @best?.marked == description.marked }
 
-fn Draft.is_wanted(self, description: Description) -> Bool { @best?.marked == description.marked }
-
-fn Draft.offer(edit self, take improved: Description) {
-  if @is_wanted(improved) {
-    @best = improved
-    changed.wake_all()
+  fn offer(edit self, take improved: Description) {
+    if @is_wanted(improved) {
+      @best = improved
+      changed.wake_all()
+    }
   }
 }
 
