@@ -1,7 +1,7 @@
 // The state of the interface, and what the user can do to it. This knows nothing about the screen.
 import ./contrasts { Neighbor }
 import ./description { Description }
-import ./inventory { Choice, FeatureId, Inventory, SoundId }
+import ./inventory { Choice, FeatureId, Inventory, SoundId, are_feature_names }
 import ./lexicon { Lexicon }
 import ./shortener { SharedDraft }
 
@@ -20,6 +20,9 @@ pub type App {
   pub sound_cursor: Size = 0,
   pub neighbor_cursor: Size = 0,
 }
+  // So a notation can be read in only one way.
+  claim are_feature_names(@inventory.features)
+
   // Only real features are chosen, and none is both required and forbidden.
   claim are_choices(@inventory, @chosen)
 
@@ -58,6 +61,7 @@ spec fn are_choices(inventory: Inventory, choices: [Choice]) -> Bool {
 }
 
 pub fn App.new(take inventory: Inventory, take lexicon: Lexicon) -> App {
+  proved require are_feature_names(inventory.features)
   claim result.chosen.is_empty() and result.description is none
   claim result.inventory.value == old inventory and identical(result.lexicon.value, old lexicon)
 

@@ -51,6 +51,10 @@ pub fn Inventory.spelling_width(self) -> Int {
 }
 
 pub fn Inventory.feature_names(self, sound: SoundId) -> List<Text> {
+  claim result == range_list(0, @features.size)
+    .filter(feature => @sounds[sound].has(feature))
+    .map(feature => @features[feature])
+
   var names = List<Text>()
   for feature, name in @features {
     if @sounds[sound].has(feature) { names.push(name) }
@@ -59,10 +63,40 @@ pub fn Inventory.feature_names(self, sound: SoundId) -> List<Text> {
   names
 }
 
+spec fn term(names: [Text], choice: Choice) -> [u8] {
+  name = names.get(choice.feature) else return []
+  if choice.is_present { "+" + name } else { "-" + name }
+}
+
+// Says that each name is one word, and that no two are alike.
+pub spec fn are_feature_names(names: [Text]) -> Bool {
+  names.all_distinct(name => name) and every name in names { not name.has(' ') }
+}
+
+// Says that someone who reads the text finds these choices between its brackets, and nothing else.
+pub spec fn reads_as(text: [u8], names: [Text], choices: [Choice]) -> Bool {
+  if choices.is_empty() { return text == "[]" }
+  if text.size < 2 or text[0] != '[' or text[text.size - 1] != ']' { return false }
+  terms = text[1..text.size - 1].parts(' ')
+  terms.size == choices.size
+    and (every found in terms {
+      any choice in choices { found == term(names, choice) }
+    })
+    and every choice: Choice {
+      if choice.feature < names.size { terms.has(term(names, choice)) == choices.has(choice) }
+    }
+}
+
 // Writes choices as a linguist would, as in "[+labial -voiced]".
 pub fn Inventory.notation(self, choices: [Choice]) -> Text {
+  require choices.all(choice => choice.feature < @features.size)
+  claim if are_feature_names(@features) { reads_as(result, @features, choices) }
+
   in_order = choices.sorted_by(choice => (not choice.is_present, choice.feature))
-  "[{in_order.map(choice => "{choice.sign()}{@features[choice.feature]}").join(" ")}]"
+  terms = in_order.map(choice => "{choice.sign()}{@features[choice.feature]}")
+  prove every at in 0..terms.size { terms[at] == term(@features, in_order[at]) }
+  prove if are_feature_names(@features) and terms.size > 0 { terms.join(" ").parts(' ') == terms }
+  "[{terms.join(" ")}]"
 }
 
 pub fn Choice.sign(self) -> Str {

@@ -15,6 +15,7 @@ spec fn is_written_as(said: Statement, word: [u8]) -> Bool {
     name.starts_with("+") or name.starts_with("-") or name.starts_with("−") or name.starts_with("–")
   name.size > 0
     and not is_signed
+    and not name.has(' ')
     and if said.is_present {
       word == name or word == "+" + name
     } else {
@@ -74,7 +75,7 @@ pub fn parse(text: Str) -> Inventory {
   // No two sounds are spelled alike, and no two features have one name.
   claim if succeeds {
     result.sounds.all_distinct(sound => sound.spelling)
-      and result.features.all_distinct(name => name)
+      and inventory.are_feature_names(result.features)
   }
 
   // Every bad line is reported, and no other.
@@ -166,13 +167,13 @@ fn parse_features(words: [Text], edit feature_ids: Map<Text, FeatureId>) -> List
   List.filled_by(feature_ids.size, feature => stated.get(feature) == true)
 }
 
-// Returns none unless the word is a name, with at most one sign before it.
+// Returns none unless this is a name of one word, with at most one sign before it.
 fn statement(word: Str) -> Statement? {
   claim every said: Statement { (result == said) == is_written_as(said, word) }
 
   sign = sign_of(word)
   name = word[sign.size..]
-  if name.is_empty() or not sign_of(name).is_empty() { return none }
+  if name.is_empty() or name.has(' ') or not sign_of(name).is_empty() { return none }
   Statement { name, is_present: sign is "" | "+" }
 }
 

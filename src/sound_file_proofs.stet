@@ -1,8 +1,8 @@
 part of sound_file
 
-// Says that each feature's id is its position in the map.
+// Says that each feature's id is its position in the map, and that its name is one word.
 spec fn are_numbered(feature_ids: Map<Text, FeatureId>) -> Bool {
-  every at, entry in feature_ids.entry_list() { entry.value == at }
+  every at, entry in feature_ids.entry_list() { entry.value == at and not entry.key.has(' ') }
 }
 
 spec fn names_of(feature_ids: Map<Text, FeatureId>) -> [Text] {
