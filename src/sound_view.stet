@@ -3,7 +3,7 @@ import extra/term_ui as ui
 import extra/tui { Run, Style }
 import ./app { App, OpenSound }
 import ./contrasts { Neighbor }
-import ./inventory { Inventory, SoundId }
+import ./inventory { Inventory, SoundId, are_feature_names, reads_as }
 
 const muted = Style { dim: true }
 const contrast_style = Style { color: :yellow, bold: true, underline: true }
@@ -70,6 +70,19 @@ fn neighbors_panel(edit app: App, opened: OpenSound) {
 }
 
 fn neighbor_cell(inventory: Inventory, neighbor: Neighbor, column: Size, most_pairs: Size) {
+  claim ui.label.calls.size == 1
+  claim before ui.label(cell, _, _, _, _) {
+    match column {
+      0 => cell == inventory.sounds[neighbor.sound].spelling
+      1 => cell == signed_decimal(neighbor.differences.size)
+      2 => cell == signed_decimal(neighbor.pairs.size)
+      3 => true
+      else => neighbor.differences.is_empty()
+        or not are_feature_names(inventory.features)
+        or reads_as(cell, inventory.features, neighbor.differences)
+    }
+  }
+
   count = neighbor.pairs.size
   match column {
     0 => ui.label(inventory.spelling(neighbor.sound), Style { bold: true })

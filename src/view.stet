@@ -4,12 +4,13 @@ import extra/term_ui as ui
 import extra/tui { Run, Style }
 import ./app { App }
 import ./description { Description }
-import ./inventory { Choice, FeatureId, Inventory, SoundId }
+import ./inventory { Choice, FeatureId, Inventory, SoundId, are_feature_names, reads_as }
 import ./sound_view
 
 const muted = Style { dim: true }
 const marked_style = Style { color: :green, bold: true }
 const extra_style = Style { color: :yellow }
+const why_extras = "They fit everything that the marked sounds share."
 
 // This runs again after every key, so change the state only inside a handler.
 pub fn show(edit app: App) {
@@ -85,6 +86,11 @@ fn feature_row(app: App, feature: FeatureId, shown: [SoundId]) {
 }
 
 fn sounds_panel(edit app: App, width: Size) {
+  // Only sounds that fit her choices are drawn, and the keys act on the one under the cursor.
+  claim before sound_tile(state, sound) { state.shown().has(sound) }
+  claim before App.toggle_mark(state, sound) { state.sound_at_cursor() == sound }
+  claim before App.open(state, sound) { state.sound_at_cursor() == sound }
+
   shown = app.shown()
   title = "Sounds: {shown.size} of {app.inventory.sounds.size}"
   ui.panel(title, width: :fill, height: :fill, padding: (1, 0), () => {
@@ -111,6 +117,19 @@ fn sounds_panel(edit app: App, width: Size) {
 }
 
 fn sound_tile(app: App, sound: SoundId) {
+  claim ui.label.calls.size == 1
+  claim before ui.label(tile, _, _, _, _) {
+    mark = if app.description?.marked is some(marked) and marked.has(sound) {
+      "●"
+    } else if app.description?.extras is some(extras) and extras.has(sound) {
+      "○"
+    } else {
+      " "
+    }
+
+    tile == mark + app.inventory.sounds[sound].spelling
+  }
+
   spelling = app.inventory.spelling(sound)
   if app.is_marked(sound) {
     ui.label("●{spelling}", marked_style)
@@ -128,6 +147,12 @@ fn tiles_across(inventory: Inventory, panel_width: Size) -> ui.GridColumns {
 }
 
 fn description_panel(app: App) {
+  claim before description_text(inventory, current) {
+    inventory == app.inventory.value and current == app.description
+  }
+
+  claim app.description is none or description_text called
+
   ui.panel("Description", height: :percent(40), padding: (1, 0), () => {
     if app.description is some(current) {
       ui.scroll("description", () => description_text(app.inventory, current))
@@ -137,7 +162,59 @@ fn description_panel(app: App) {
   })
 }
 
+// Says that the line is one of those that tell the truth about the description.
+spec fn is_true_of(line: [u8], inventory: Inventory, current: Description) -> Bool {
+  reads_as(line, inventory.features, current.choices)
+    or (current.is_shortest and line == verdict(current) + ", the fewest possible.")
+    or line == "● Marked: " + listed(inventory, current.marked)
+    or (not current.extras.is_empty()
+      and (line == "○ Unavoidable extras: " + listed(inventory, current.extras)
+        or line == why_extras))
+}
+
+spec fn verdict(current: Description) -> [u8] {
+  fit = if current.extras.is_empty() { "Exact. " } else { "Not exact. " }
+  fit + current.choices.size.with_noun("feature", "features")
+}
+
+spec fn listed(inventory: Inventory, sounds: [SoundId]) -> [u8] {
+  sounds
+    .map(sound => if sound < inventory.sounds.size {
+      inventory.sounds[sound].spelling.bytes
+    } else {
+      []
+    })
+    .join(" ")
+}
+
 fn description_text(inventory: Inventory, current: Description) {
+  proved require are_feature_names(inventory.features)
+
+  // Each line is true.
+  claim before ui.text(line, _, _, _) { is_true_of(line, inventory, current) }
+  claim before ui.spinner(line) {
+    not current.is_shortest and line == verdict(current) + " so far. Looking for fewer…"
+  }
+
+  // The verdict, the description, the marks and any extras are never left out.
+  claim if current.is_shortest {
+    any ui.text(line, _, _, _) returned _ { line == verdict(current) + ", the fewest possible." }
+  } else {
+    ui.spinner called
+  }
+
+  claim any ui.text(line, _, _, _) returned _ {
+    reads_as(line, inventory.features, current.choices)
+  }
+
+  claim any ui.text(line, _, _, _) returned _ {
+    line == "● Marked: " + listed(inventory, current.marked)
+  }
+
+  claim current.extras.is_empty() or any ui.text(line, _, _, _) returned _ {
+    line == "○ Unavoidable extras: " + listed(inventory, current.extras)
+  }
+
   // The verdict comes first, so that a long description can't push it out of sight.
   size = current.choices.size.with_noun("feature", "features")
   fit = if current.extras.is_empty() { "Exact" } else { "Not exact" }
@@ -150,12 +227,14 @@ fn description_text(inventory: Inventory, current: Description) {
   ui.text(inventory.notation(current.choices), Style { bold: true })
   if not current.extras.is_empty() {
     ui.text("○ Unavoidable extras: {spellings(inventory, current.extras)}", extra_style)
-    ui.text("They fit everything that the marked sounds share.", muted)
+    ui.text(why_extras, muted)
   }
 
   ui.text("● Marked: {spellings(inventory, current.marked)}", marked_style)
 }
 
 fn spellings(inventory: Inventory, sounds: [SoundId]) -> Text {
+  claim result == listed(inventory, sounds)
+
   sounds.map(sound => inventory.spelling(sound)).join(" ")
 }
