@@ -1,0 +1,355 @@
+// Loads a drawn language from its files, types drawn keys, and after each step compares the whole
+// screen with the model. It reads only the screen, and never the program's state.
+import extra/term_ui as ui
+import extra/tui { Frame }
+import ./app { App }
+import ./description { Description }
+import ./model { Language, Wishes, feature_names, notation, spelling, terms }
+import ./shortener { Draft, SharedDraft }
+import ./sound_file
+import ./view
+import ./word_file
+
+const down = "\x1b[B"
+const escape = "\x1b"
+const home = "\x1b[H"
+const right = "\x1b[C"
+
+with SharedDraft = Draft.new()
+
+type Feature = Int where 0 <= it < 4
+type Position = Int where 0 <= it < 6
+
+type Step =
+  | cycle(Feature)
+  | choose(Feature, is_present: Bool)
+  | clear_choices
+  | use_description
+  | mark(Position, Position)
+  | mark_shown
+  | clear_marks
+  // A search that was begun for earlier marks may deliver its result after they've changed.
+  | begin_search
+  | deliver_search
+  | finish_search
+  | open(Position, neighbor: Position)
+
+type Steps = List<Step> where it.size <= 12
+
+// The program, beside what the person at the keys has asked of it.
+type Trial {
+  language: Language,
+  chosen: Wishes = [none; 4],
+  marked: List<Int> = [],
+  state: App,
+  session: ui.Session,
+  frame: Frame,
+  search: Description? = none,
+}
+
+fn Trial.new(language: Language) -> Trial {
+  inventory = sound_file.parse(language.sound_file())
+  state = App.new(inventory, word_file.parse(language.word_file(), inventory))
+  var trial = Trial { language, state, session: ui.Session.new((80, 50)), frame: Frame.new((0, 0)) }
+  trial.press("")
+  trial
+}
+
+fn Trial.press(edit self, keys: Str) {
+  @session.send_keys(keys)
+  @frame = @session.render((edit provider) => with ui.View = edit provider {
+    @state.consult_shortener()
+    view.show(edit @state)
+  })
+}
+
+fn Trial.focus(edit self, name: Str) {
+  for _ in 0..3 {
+    if @session.focused_name() != name { @press("\t") }
+  }
+
+  expect @session.focused_name() == name
+}
+
+// Returns the title and the lines of the panel whose title begins so, with spaces closed up.
+fn Trial.panel(self, title: Str) -> List<Text> {
+  text = @frame.text()
+  lines = text.lines()
+  top = lines.find_where(line => line.contains("╭ {title}")) else panic("no {title} in\n{text}")
+  left = lines[top].cut_text("╭ {title}").0.char_count()
+  var found = List<Text>()
+  for line in lines[top..] {
+    chars = line.char_list()[left..]
+    if chars[0] == '╰' { break }
+    var inside = ""
+    for char in chars[1..] {
+      if char is '│' | '╮' { break }
+      if char != '─' { inside.push_char(char) }
+    }
+
+    if not inside.is_blank() { found.push(inside.words().list().join(" ")) }
+  }
+
+  found
+}
+
+fn Trial.shown(self) -> List<Int> { @language.selected(@chosen) }
+
+fn Trial.extras(self) -> List<Int> {
+  if @marked.is_empty() { return [] }
+  @language.selected(@language.best_description(@marked)).filter(sound => not @marked.has(sound))
+}
+
+// Reads the description back from the screen.
+fn Trial.described(self) -> Wishes {
+  line = @panel("Description")[2]
+  model.all_wishes().first_where(wishes => notation(wishes) == line) else panic("can't read {line}")
+}
+
+fn spellings(sounds: [Int]) -> Text { sounds.map(sound => spelling(sound)).join(" ") }
+
+fn Trial.check_features(self) {
+  rows = List.filled_by(4, feature => {
+    sign = match @chosen[feature] {
+      some(is_present) => if is_present { "+ " } else { "- " }
+      none => ""
+    }
+
+    count = @shown().count(sound => @language.sounds[sound][feature])
+    "{sign}{feature_names[feature]} {count}"
+  })
+
+  expect @panel("Features")[1..] == rows
+}
+
+fn Trial.check_sounds(self) {
+  (lines, shown, extras) = (@panel("Sounds:"), @shown(), @extras())
+  expect lines[0] == "Sounds: {shown.size} of {@language.sounds.size}"
+  is_narrowed = not terms(@chosen).is_empty()
+  expect lines[1]
+    == if is_narrowed { notation(@chosen) } else { "Choose features to narrow these." }
+  tiles = shown.map(sound => {
+    mark = if @marked.has(sound) { "●" } else if extras.has(sound) { "○" } else { "" }
+    mark + spelling(sound)
+  })
+
+  expect lines[2]
+    == if shown.is_empty() { "No sound fits all of those features." } else { tiles.join(" ") }
+}
+
+fn Trial.check_description(self) {
+  lines = @panel("Description")
+  if @marked.is_empty() {
+    expect lines[1].starts_with("Mark sounds to find")
+    return
+  }
+
+  (described, extras) = (@described(), @extras())
+  expect @language.selected(described) == (@marked + extras).sorted()
+  size = terms(described).size
+  verdict = "{if extras.is_empty() { "Exact" } else { "Not exact" }}. {size.with_noun("feature")}"
+  if lines[1] == "{verdict}, the fewest possible." {
+    expect size == terms(@language.best_description(@marked)).size
+  } else {
+    expect lines[1].cut(' ').1 == "{verdict} so far. Looking for fewer…"
+  }
+
+  var rest = List<Text>()
+  if not extras.is_empty() {
+    rest.push("○ Unavoidable extras: {spellings(extras)}")
+    rest.push("They fit everything that the marked sounds share.")
+  }
+
+  expect lines[3..] == rest + ["● Marked: {spellings(@marked.sorted())}"]
+}
+
+// Moves the cursor to one of the sounds that are shown, if there are any, and returns that.
+fn Trial.go_to_sound(edit self, position: Position) -> Int? {
+  shown = @shown()
+  if shown.is_empty() { return none }
+  at = position % shown.size
+  @focus("sounds")
+  @press(home + right.repeat(at))
+  line = "{spelling(shown[at])}: {@language.features_of(shown[at]).join(" ")}"
+  expect @panel("Sounds:").last() == line.trim()
+  shown[at]
+}
+
+fn Trial.press_on_feature(edit self, feature: Feature, key: Str) {
+  @focus("features")
+  @press(home + down.repeat(feature) + key)
+}
+
+fn Trial.toggle_mark(edit self, position: Position) {
+  sound = @go_to_sound(position) else return
+  @press(" ")
+  if @marked.has(sound) { @marked.retain(other => other != sound) } else { @marked.push(sound) }
+}
+
+fn Trial.deliver_search(edit self) {
+  var found = @search.take() else return
+  found.improve()
+  SharedDraft.offer(found)
+  @press("")
+}
+
+fn Trial.finish_search(edit self) {
+  while SharedDraft.unfinished() is some(unfinished) {
+    @search = unfinished
+    @deliver_search()
+  }
+
+  expect @marked.is_empty() or @panel("Description")[1].ends_with("the fewest possible.")
+}
+
+fn Trial.check_summary(self, opened: Int) {
+  counts = @language.neighbors(opened).map(other => (other, @language.pairs(opened, other).size))
+  total = counts.sum(((_, count)) => count)
+  top = counts.filter(((_, count)) => count > 0).sorted_by(((_, count)) => -count)
+  named = top.first_items(4).map(((other, count)) => "{spelling(other)} ({count})").join(", ")
+  summary = if @language.words().is_empty() {
+    "No words are loaded, so there are no pairs to find."
+  } else if total == 0 {
+    "No two words are told apart by this sound alone."
+  } else {
+    "It tells apart {total.with_noun("pair")} of words. Top contrasts: {named}."
+  }
+
+  names = @language.features_of(opened)
+  features = if names.is_empty() { "It has none of the features." } else { names.join(" ") }
+  expect @panel("Sound ").join(" ") == "Sound {spelling(opened)} {summary} {features}"
+}
+
+fn Trial.check_neighbors(self, opened: Int) {
+  rows = @language.neighbors(opened).map(other => {
+    differences = @language.differences(opened, other)
+    distance = terms(differences).size
+    how = if distance == 0 { "nothing: they have the same features" } else { notation(differences) }
+    "{spelling(other)} {distance} {@language.pairs(opened, other).size} {how}"
+  })
+
+  without_bars = @panel("Neighbors")[2..].map(row => row.replace("■", "").words().list().join(" "))
+  expect without_bars == rows
+}
+
+fn Trial.check_pairs(self, opened: Int, other: Int) {
+  (first, second, pairs) = (spelling(opened), spelling(other), @language.pairs(opened, other))
+  lines = @panel("{first} ~ ")
+  expect lines[0] == "{first} ~ {second}: {pairs.size.with_noun("word pair")}"
+  if pairs.is_empty() {
+    expect lines[1..] == ["No two words differ only by {first} and {second}."]
+  } else {
+    expect lines[1..].sorted() == pairs.sorted()
+  }
+
+  picked_out = @frame.runs().flat_map(row => {
+    row.filter(run => run.style.underline and run.style.color == :yellow).map(run => run.text)
+  })
+
+  expect picked_out.join("") == (first + second).repeat(pairs.size)
+}
+
+// Looks at the pairs for each neighbor, and then moves to one of them and returns it.
+fn Trial.explore(edit self, opened: Int, position: Position) -> Int? {
+  @check_summary(opened)
+  @check_neighbors(opened)
+  neighbors = @language.neighbors(opened)
+  for other in neighbors {
+    @check_pairs(opened, other)
+    @press(down)
+  }
+
+  if neighbors.is_empty() { return none }
+  at = position % neighbors.size
+  @press(home + down.repeat(at))
+  neighbors[at]
+}
+
+fn Trial.open(edit self, position: Position, neighbor: Position) {
+  sound = @go_to_sound(position) else return
+  @press("\r")
+  if @explore(sound, neighbor) is some(next) {
+    @press("\r")
+    _ = @explore(next, 0)
+  }
+
+  @press(escape)
+}
+
+fn Trial.take_step(edit self, step: Step) {
+  match step {
+    :cycle(feature) => {
+      @press_on_feature(feature, " ")
+      @chosen[feature] = match @chosen[feature] {
+        none => true
+        some(true) => false
+        some(false) => none
+      }
+    }
+    :choose(feature, is_present) => {
+      @press_on_feature(feature, if is_present { "+" } else { "-" })
+      @chosen[feature] = if @chosen[feature] == is_present { none } else { is_present }
+    }
+    :clear_choices => {
+      @press("c")
+      @chosen = [none; 4]
+    }
+    :use_description => {
+      if not @marked.is_empty() { @chosen = @described() }
+      @press("u")
+    }
+    :mark(first, second) => {
+      @toggle_mark(first)
+      if second != first { @toggle_mark(second) }
+    }
+    :mark_shown => {
+      @press("a")
+      for sound in @shown() { @marked.push_unique(sound) }
+    }
+    :clear_marks => {
+      @press("x")
+      @marked.clear()
+    }
+    :begin_search => @search = SharedDraft.unfinished()
+    :deliver_search => @deliver_search()
+    :finish_search => @finish_search()
+    :open(position, neighbor) => @open(position, neighbor)
+  }
+}
+
+fn check_steps(language: Language, steps: [Step]) {
+  var trial = Trial.new(language)
+  for step in steps + [:finish_search] {
+    trial.take_step(step)
+    trial.check_features()
+    trial.check_sounds()
+    trial.check_description()
+  }
+}
+
+test "whatever she does, the screen agrees with the rules" (language: Language, steps: Steps) {
+  check_steps(language, steps)
+}
+
+// Drawn word lists are seldom this dense in pairs.
+test "a language with many pairs agrees too" {
+  language = Language {
+    sounds: [
+      [false, false, false, false],
+      [false, false, true, false],
+      [true, false, false, false],
+      [false, false, true, true],
+      [false, false, true, true],
+      [true, true, false, false],
+    ],
+    drawn_words: [[0, 1], [2, 1], [5, 1], [3, 3], [3, 4], [4, 3], [4, 4], [0, 3], [2, 3], [2]],
+  }
+
+  check_steps(language, [:mark(0, 3), :open(each(0..6), 1), :use_description, :open(0, 0)])
+}
+
+// Drawn languages seldom need more than two.
+test "a description with every feature agrees too" {
+  sounds = List.filled_by(5, sound => [sound == 1, sound == 2, sound == 3, sound == 4])
+  check_steps(Language { sounds, drawn_words: [] }, [:mark(0, 0), :use_description])
+}
