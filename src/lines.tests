@@ -1,0 +1,46 @@
+table Piece      | char: Char {
+  letter         | 'a'
+  other_letter   | 'ʃ'
+  comma          | ','
+  space          | ' '
+  no_break_space | '\u{a0}'
+  hash           | '#'
+  lf             | '\n'
+  cr             | '\r'
+  separator      | '\u{2028}'
+}
+
+// Goes through the text once, a character at a time.
+fn expected_entries(pieces: [Piece]) -> List<Entry> {
+  var found = List<Entry>(), line_number = 1, is_comment = false, spaces = ""
+  for at, piece in pieces {
+    match piece {
+      :lf if at > 0 and pieces[at - 1] is :cr => {}
+      :lf | :cr | :separator => (line_number, is_comment) = (line_number + 1, false)
+      :hash => is_comment = true
+      :space | :no_break_space => spaces.push_char(piece.char)
+      :letter | :other_letter | :comma => if not is_comment {
+        gap = replace(edit spaces, "")
+        if found.last()?.line_number != line_number {
+          found.push(Entry { line_number, first_word: "{piece.char}", rest: "" })
+          continue
+        }
+
+        edit entry = found[found.size - 1]
+        if not entry.rest.is_empty() {
+          entry.rest.add("{gap}{piece.char}")
+        } else if gap.is_empty() {
+          entry.first_word.push_char(piece.char)
+        } else {
+          entry.rest.push_char(piece.char)
+        }
+      }
+    }
+  }
+
+  found
+}
+
+test "every letter outside a comment ends up in its line's entry" (pieces: List<Piece>) {
+  expect entries(pieces.map(piece => "{piece.char}").join("")) == expected_entries(pieces)
+}
