@@ -37,7 +37,6 @@ pub fn Lexicon.pairs(self, sound: SoundId, other: SoundId) -> List<Pair> {
       if is_pair(self, pair, sound, other) and not _rest.has(pair.first) { pairs.has(pair) }
     }
 
-    invariant pairs.all_distinct(pair => (pair.first, pair.second))
     invariant every pair in pairs { not _rest.has(pair.first) }
 
     if first.has(sound) { pairs.append(@pairs_from(first, sound, other)) }

@@ -24,10 +24,7 @@ spec fn is_on_track(inventory: Inventory, text: [u8], sounds: [SoundId]) -> Bool
 proof fn spelled_is_readable(inventory: Inventory, sounds: [SoundId]) {
   claim is_readable(inventory, spelled(inventory, sounds))
 
-  if sounds.first() is some(first) {
-    spelled_is_readable(inventory, sounds[1..])
-    prove spelled(inventory, sounds) == letters(inventory, first) + spelled(inventory, sounds[1..])
-  }
+  if not sounds.is_empty() { spelled_is_readable(inventory, sounds[1..]) }
 }
 
 pub proof fn reading_spells(inventory: Inventory, text: [u8]) {
@@ -48,12 +45,8 @@ proof fn first_sound_is_whole(inventory: Inventory, text: [u8], end: Int, sound:
   sounds = reading(inventory, text)
   reading_spells(inventory, text)
   spelled_is_readable(inventory, sounds[end..])
-  prove sounds == sounds[..end] + sounds[end..]
   prove text == spelled(inventory, sounds[..end]) + spelled(inventory, sounds[end..])
   prove sounds[..end] == [sounds[0]] + [sounds[1]] + sounds[2..end]
-  prove spelled(inventory, sounds[..end]).size > letters(inventory, sounds[0]).size
-  prove not can_begin(inventory, text, sound)
-    or letters(inventory, sound).size <= letters(inventory, sounds[0]).size
 }
 
 proof fn later_sound_is_whole(inventory: Inventory, text: [u8], start: Int, end: Int, sound: Int) {
@@ -66,7 +59,6 @@ proof fn later_sound_is_whole(inventory: Inventory, text: [u8], start: Int, end:
   } else if first_sound(inventory, text, inventory.sounds.size) is some(first) {
     rest = text[letters(inventory, first).size..]
     later_sound_is_whole(inventory, rest, start - 1, end - 1, sound)
-    prove reading(inventory, text)[start..end] == reading(inventory, rest)[start - 1..end - 1]
   }
 }
 

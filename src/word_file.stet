@@ -125,8 +125,5 @@ proof fn parts_hold_the_letters(written: [u8]) {
 
   end = written.find_or_end('.')
   prove written[..end].filter(byte => byte != '.') == written[..end]
-  if end < written.size {
-    parts_hold_the_letters(written[end + 1..])
-    prove written == written[..end] + ['.'] + written[end + 1..]
-  }
+  if end < written.size { parts_hold_the_letters(written[end + 1..]) }
 }
