@@ -17,6 +17,9 @@ pub data Inventory { features: List<Text> = [], sounds: List<Sound> = [] }
 pub data Choice { feature: FeatureId, is_present: Bool }
 
 pub fn Sound.has(self, feature: FeatureId) -> Bool {
+  // The other claims call this, so it's tied here to the flags that the file's reader sets.
+  claim result == (@features.get(feature) == true)
+
   feature < @features.size and @features[feature]
 }
 
