@@ -43,22 +43,64 @@ has three sounds. A dot keeps letters apart, so `as.ha` has four.
     as.ha  to forget
 
 ## What's proved
-These hold for the functions that work out the answers, whenever they return one.
-- Chosen features select exactly the sounds that fit them all.
-- A description selects every marked sound, and no others but the extras that it names. Every
-  description that selects the marked sounds selects those extras too.
+These hold for every input, whenever the function in question returns. They rely on the claims of
+Stet's own libraries.
+
+**The files.** These proofs begin once a file has been cut into lines, and each line into its words.
+- Each line that isn't blank or a comment gives one sound, with that spelling and just the features
+  that the line gives it. No two sounds are spelled alike.
+- Every word in the list is kept, with its meanings, and no word or meaning is made up.
+- A file is refused for its lines only if some are bad, and then just those are named.
+
+**Spelling.**
+- A word is read by the longest spelling that lets the rest be read, and each part between dots is
+  read by itself. Sounds in a row never have the letters of a single sound, as s and h have those of
+  sh, unless a dot comes between them.
+- The sounds of a word exist, and spell it exactly, apart from its dots.
+- A word is refused only if no sounds spell one of its parts, or it's nothing but dots.
+
+**Features and descriptions.**
+- Chosen features select exactly the sounds that fit them all, once each.
+- Marking, unmarking, choosing and clearing change just what they should. Nothing else changes the
+  marks or the choices, not even a late result of the background search.
+- The description is always of the sounds that are marked now. It selects every one of them, and no
+  others but the extras that it names. Every description that selects the marked sounds selects
+  those extras too.
 - When a description is called the shortest, none with fewer features selects the same sounds.
+
+**An opened sound.**
+- Its neighbors are all the other sounds, once each, in order of how many features differ, then of
+  most pairs, and then as in the file. A neighbor's differences are exactly those features, with the
+  neighbor's own signs.
 - The two words of a pair are in the word list, have the same number of sounds, and differ in
-  exactly one position, where they have the two sounds in question. No such pair is missing.
-- A sound's neighbors are all the other sounds, in order of how many features differ.
-- The sounds that a word, or each part between its dots, is split into spell it exactly.
+  exactly one position, where they have the two sounds in question. No such pair is missing, and
+  none is there twice.
+
+**The screen.** These proofs stop where text is handed to the terminal library.
+- A notation such as `[+labial -voiced]` has just the features that it was written from.
+- The Description panel is given the current description, its true number of features, the marked
+  sounds and every extra. It says "Exact" only if there are no extras, and "the fewest possible"
+  only of a shortest description.
+- Only sounds that fit the chosen features are drawn, each with its right ● or ○.
+- The distance, the number of pairs and the differences in a neighbor's row are that neighbor's.
+
+## What's checked as it runs
+- That the search finds a first description. It would panic otherwise.
+- Some indexes and arguments, such as that a chosen feature or an opened sound exists. Nothing is
+  proved never to panic, but a panic while a key is handled only undoes that key.
 
 ## What's only tested
-- That the longest spelling wins, so that two letters count as one sound, and that no word that
-  could be read is refused. This is compared with trying every reading.
-- Reading the two files, which features are named as a neighbor's differences, and that no pair is
-  listed twice.
-- The screen, the keys, and that the background search delivers its result.
+- Cutting a file into lines, comments and words, and treating an accent the same however it was
+  typed. This is compared with a plain scan, and with drawn files in many layouts.
+- The order of features and meanings, that words which sound alike keep the first spelling, and the
+  wording of mistakes.
+- Opening the files, passing on what they held, exit codes, and putting the terminal back.
+- Which key does what, and the rest of the screen: that no sound, neighbor or pair is left off it,
+  the counts, the summary, the words of a pair and the letters picked out. After each step of a
+  drawn session, the panels are compared with a slow model of the rules (src/screen.tests). That
+  uses up to 6 sounds, 4 features and 10 words, on a screen where they all fit. Clicks and other
+  screen sizes are tried mainly for crashes.
+- That the background search delivers its result, even if the marks change while it runs.
 - Speed. With 149 sounds and some 150,000 words, loading and opening a sound each take under a
   second. Finding the shortest description is a hard problem in general. It's immediate for one of
   300 sounds with 80 arbitrary features, but can take hours or more among thousands with hundreds.
