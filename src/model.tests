@@ -1,5 +1,3 @@
-import arrays
-
 // The rules of NOTES.md, worked out the slow and obvious way for a small drawn language. This uses
 // none of the program's code, and has to stay that way.
 pub const feature_names: List<Text> = ["labial", "stop", "voiced", "nasal"]
@@ -40,7 +38,8 @@ pub fn Language.word_file(self) -> Text { @words().map(word => entry(word)).join
 pub fn Language.sound_file(self) -> Text {
   @all_sounds()
     .map(sound => {
-      wishes: Wishes = arrays.map(@sounds[sound], has => some(has))
+      var wishes: Wishes = [none; 4]
+      for feature, has in @sounds[sound] { wishes[feature] = has }
       "{spelling(sound)} {terms(wishes).join(" ")}"
     })
     .join("\n")
