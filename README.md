@@ -81,7 +81,7 @@ Stet's own libraries.
 - The Description panel is given the current description, its true number of features, the marked
   sounds and every extra. It says "Exact" only if there are no extras, and "the fewest possible"
   only of a shortest description.
-- Only sounds that fit the chosen features are drawn, each with its right ● or ○.
+- The Sounds panel draws only sounds that fit the chosen features, each with its right ● or ○.
 - The distance, the number of pairs and the differences in a neighbor's row are that neighbor's.
 
 ## What's checked as it runs
