@@ -31,6 +31,14 @@ test "comments, blank lines, CR LF and a byte-order mark are skipped" {
   expect parsed("\u{feff}# Stops\r\n\r\n  p\u{a0}stop  # as in spin\r\n") == ["p=stop"]
 }
 
+test "joining two files that have byte-order marks adds no sound" {
+  expect parsed("\u{feff}# Stops\np stop\n\u{feff}# Vowels\na vowel") == ["p=stop", "a=vowel"]
+}
+
+test "a zero-width space doesn't make a second feature of the same name" {
+  expect parse("b voiced\na voiced\u{200b}").features == ["voiced"]
+}
+
 test "no kind of line end hides the next sound" {
   end = each("\n", "\r\n", "\r", "\u{b}", "\u{c}", "\u{85}", "\u{2028}", "\u{2029}")
   expect parsed("p stop{end}b voiced # as in bin{end}m") == ["p=stop", "b=voiced", "m="]
