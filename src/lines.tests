@@ -44,3 +44,23 @@ fn expected_entries(pieces: [Piece]) -> List<Entry> {
 test "every letter outside a comment ends up in its line's entry" (pieces: List<Piece>) {
   expect entries(pieces.map(piece => "{piece.char}").join("")) == expected_entries(pieces)
 }
+
+// Returns one of Unicode's invisible characters. Each of its ranges is as likely as any other.
+fn invisible(pick: u16) -> Char {
+  ranges = unicode.property_ranges("Default_Ignorable_Code_Point") else panic("Unicode has these")
+  count = ranges.size / 2
+  (first, last) = (ranges[pick % count * 2], ranges[pick % count * 2 + 1])
+  Char.of(u32(first + pick / count % (last - first + 1))) else panic("it's a character")
+}
+
+test "files that look the same have the same entries" (drawn: List<(Piece, Bool, u16?)>) {
+  var plain = "", with_invisibles = ""
+  for (piece, has_accent, pick) in drawn {
+    accent = if has_accent { "\u{303}" } else { "" }
+    hidden = if pick is some(picked) { "{invisible(picked)}" } else { "" }
+    plain.add("{piece.char}{accent}")
+    with_invisibles.add("{hidden}{piece.char}{hidden}{accent}")
+  }
+
+  expect entries(with_invisibles) == entries(plain)
+}
