@@ -29,6 +29,8 @@
   sh but no h, `tsha` is t, sh, a.
 - A line ends at LF, CR LF, a lone CR, or any of Unicode's other line ends (VT, FF, NEL, LS, PS).
 - Capitals are different letters. An accented letter is the same however it was typed.
+- Invisible characters, such as byte-order marks, zero-width spaces and joiners, and soft hyphens,
+  are ignored wherever they are, even in a meaning.
 - A sound's spelling can't contain a space, a dot or `#`. It can contain a comma, so `p, labial` is
   a sound spelled `p,`.
 - Words with the same sounds are one word, with the first one's spelling and all of their meanings.

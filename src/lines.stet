@@ -16,10 +16,11 @@ pub data Mistakes { all: List<Mistake> }
 // line end would turn the next entry into features or a meaning. CR LF has to come before CR.
 const other_line_ends = ["\r\n", "\r", "\u{b}", "\u{c}", "\u{85}", "\u{2028}", "\u{2029}"]
 
-// Returns the text with LF for every line end, and each accented letter in one form, however it was
-// typed.
+// Returns the text with LF for every line end, no invisible characters such as byte-order marks,
+// and each accented letter in one form, however it was typed.
 fn normalized(text: Str) -> Text {
-  var normal = unicode.nfc(text.trim_prefix("\u{feff}"))
+  visible = unicode.split_where(text, char => unicode.is_default_ignorable(char)).join("")
+  var normal = unicode.nfc(visible)
   for line_end in other_line_ends { normal = normal.replace(line_end, "\n") }
   normal
 }
