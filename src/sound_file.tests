@@ -27,6 +27,18 @@ test "features may have signs, and commas between them" {
   expect parse("p -voiced").features == ["voiced"]
 }
 
+test "a hyphen from a word processor is still a minus" {
+  hyphen = each("\u{2010}", "\u{2011}", "—")
+  expect parsed("p {hyphen}voiced\nb voiced") == ["p=", "b=voiced"]
+}
+
+test "a bracket isn't taken for part of a name" {
+  expect mistakes("t [+stop -voiced]\nd [-labial +voiced]") == [
+    "1: expected a feature such as voiced or -voiced, but found [+stop",
+    "2: expected a feature such as voiced or -voiced, but found [-labial",
+  ]
+}
+
 test "comments, blank lines, CR LF and a byte-order mark are skipped" {
   expect parsed("\u{feff}# Stops\r\n\r\n  p\u{a0}stop  # as in spin\r\n") == ["p=stop"]
 }
