@@ -85,6 +85,21 @@ test "any text is either read or refused" (text: Text) {
   expect found.sounds.all(sound => not sound.spelling.is_empty())
 }
 
+test "whatever mark is before a name, the line states that feature or is refused" {
+  (category, sign) = (each("P", "S"), each("", "+", "-"))
+  ranges = unicode.category_ranges(category) else panic("Unicode has punctuation and symbols")
+  for range in ranges.chunks(2) {
+    for code in range[0]..=range[1] {
+      mark = Char.of(u32(code)) else panic("it's a character")
+      if mark == '#' { continue }  // That begins a comment.
+      for word in ["{mark}{sign}voiced", "{sign}{mark}voiced"] {
+        found = parse("p {word}") catch Mistakes(_) { continue }
+        expect found.features == ["voiced"]
+      }
+    }
+  }
+}
+
 table Spelling | typed: Str | normal: Str {
   s            | "s"        | "s"
   capital      | "S"        | "S"
