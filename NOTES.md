@@ -31,6 +31,7 @@
 - Capitals are different letters. An accented letter is the same however it was typed.
 - Invisible characters, such as byte-order marks, zero-width spaces and joiners, and soft hyphens,
   are ignored wherever they are, even in a meaning.
+- The minus before a feature may also be −, –, — or a word processor's hyphen (U+2010, U+2011).
 - A sound's spelling can't contain a space, a dot or `#`. It can contain a comma, so `p, labial` is
   a sound spelled `p,`.
 - Words with the same sounds are one word, with the first one's spelling and all of their meanings.

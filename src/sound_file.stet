@@ -11,15 +11,16 @@ data Statement { name: Text, is_present: Bool }
 
 spec fn is_written_as(said: Statement, word: [u8]) -> Bool {
   name = said.name
-  is_signed =
-    name.starts_with("+") or name.starts_with("-") or name.starts_with("−") or name.starts_with("–")
+  minus_signs = ["-", "−", "–", "—", "\u{2010}", "\u{2011}"]
+  is_signed = name.starts_with("+") or any minus in minus_signs { name.starts_with(minus) }
   name.size > 0
     and not is_signed
+    and not (name.decode_char(0) is some((first, _)) and unicode.is_punctuation_or_symbol(first))
     and not name.has(' ')
     and if said.is_present {
       word == name or word == "+" + name
     } else {
-      word == "-" + name or word == "−" + name or word == "–" + name
+      any minus in minus_signs { word == minus + name }
     }
 }
 
@@ -174,12 +175,19 @@ fn statement(word: Str) -> Statement? {
   sign = sign_of(word)
   name = word[sign.size..]
   if name.is_empty() or name.has(' ') or not sign_of(name).is_empty() { return none }
+
+  // Otherwise "[-voiced]" would be a feature that the sound has.
+  if begins_with_symbol(name) { return none }
   Statement { name, is_present: sign is "" | "+" }
 }
 
-// A word processor may have turned a hyphen into a minus sign or a dash.
+fn begins_with_symbol(name: Str) -> Bool {
+  name.bytes.decode_char(0) is some((first, _)) and unicode.is_punctuation_or_symbol(first)
+}
+
+// A word processor may have turned a hyphen into a minus sign, a dash or a hyphen of its own.
 fn sign_of(word: Str) -> Str {
-  for sign in ["+", "-", "−", "–"] {
+  for sign in ["+", "-", "−", "–", "—", "\u{2010}", "\u{2011}"] {
     if word.starts_with(sign) { return sign }
   }
 
