@@ -39,6 +39,13 @@ test "a bracket isn't taken for part of a name" {
   ]
 }
 
+test "a comma doesn't join features to a spelling" {
+  expect mistakes("p, labial\nb,labial,voiced") == [
+    "1: p, has a comma, but a spelling needs a space after it",
+    "2: b,labial,voiced has a comma, but a spelling needs a space after it",
+  ]
+}
+
 test "comments, blank lines, CR LF and a byte-order mark are skipped" {
   expect parsed("\u{feff}# Stops\r\n\r\n  p\u{a0}stop  # as in spin\r\n") == ["p=stop"]
 }
