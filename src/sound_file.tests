@@ -219,3 +219,17 @@ test "a drawn file is refused for just its bad lines" (
 
   expect bad.is_empty()
 }
+
+test "whichever separators a line has, it gives the same sound or is refused" (
+  drawn: DrawnSound,
+  before: Separator?,
+  after_spelling: Separator,
+) {
+  [sound] = corrected([drawn]) else return
+  features =
+    sound.features.map(feature => "{feature.sign.text}{feature.name.text}{feature.separator.text}")
+
+  line = "{before?.text else ""}{sound.spelling.typed}{after_spelling.text}{features.join("")}"
+  found = parse(line) catch Mistakes(_) { return }
+  expect found == parse(line.replace(",", " "))
+}
