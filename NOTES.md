@@ -32,8 +32,7 @@
 - Invisible characters, such as byte-order marks, zero-width spaces and joiners, and soft hyphens,
   are ignored wherever they are, even in a meaning.
 - The minus before a feature may also be −, –, — or a word processor's hyphen (U+2010, U+2011).
-- A sound's spelling can't contain a space, a dot or `#`. It can contain a comma, so `p, labial` is
-  a sound spelled `p,`.
+- A sound's spelling can't contain a space, a dot, a comma or `#`.
 - Words with the same sounds are one word, with the first one's spelling and all of their meanings.
 - A mistake in a file, such as a repeated sound or a word with an unknown letter, stops the program
   with exit code 1 before the screen opens. Every bad line of that file is listed. A file with no

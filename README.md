@@ -26,9 +26,9 @@ an extra.
 ## Files
 Both are UTF-8, with one entry on each line. `#` begins a comment.
 
-**Sounds:** a spelling, and then the features that the sound has, with spaces or commas between
-them. Name the features as you like, but don't begin a name with a bracket or another symbol.
-`+voiced` means `voiced`, and `-voiced` is the same as leaving it out.
+**Sounds:** a spelling, a space, and then the features that the sound has, with spaces or commas
+between them. Name the features as you like, but don't begin a name with a bracket or another
+symbol. `+voiced` means `voiced`, and `-voiced` is the same as leaving it out.
 
     s   fricative sibilant
     sh  fricative sibilant palatal

@@ -56,6 +56,7 @@ spec fn match_entries(sounds: [Sound], entries: [Entry], names: [Text]) -> Bool 
 spec fn is_good(entries: [Entry], at: Int) -> Bool {
   entries.get(at) is some(entry)
     and not entry.first_word.contains(".")
+    and not entry.first_word.contains(",")
     and are_features(feature_words(entry.rest))
     and every earlier in entries[..at] { earlier.first_word != entry.first_word }
 }
@@ -123,6 +124,11 @@ fn parse_sound(entry: Entry, is_repeat: Bool, edit feature_ids: Map<Text, Featur
 
   if spelling.contains(".") {
     fail BadLine { message: "{spelling} has a dot, which is kept for separating sounds" }
+  }
+
+  // This isn't read as a space, since "p, t, k" would then be one sound with two features.
+  if spelling.contains(",") {
+    fail BadLine { message: "{spelling} has a comma, but a spelling needs a space after it" }
   }
 
   Sound { spelling, features: parse_features(feature_words(entry.rest), edit feature_ids) }
