@@ -160,6 +160,10 @@ fn DrawnSound.is_bad(self, earlier: [DrawnSound]) -> Bool {
     or any at, feature in @features { feature.is_bad(@features[..at]) }
 }
 
+fn DrawnSound.typed_features(self) -> Text {
+  @features.map(feature => feature.sign.text + feature.name.text + feature.separator.text).join("")
+}
+
 // Leaves out each feature and sound that would be a mistake.
 fn corrected(drawn: [DrawnSound]) -> List<DrawnSound> {
   var good = List<DrawnSound>()
@@ -180,10 +184,7 @@ fn corrected(drawn: [DrawnSound]) -> List<DrawnSound> {
 fn file_of(drawn: [DrawnSound], layout: FileLayout) -> (Text, List<Int>) {
   var file = DrawnFile.new(), bad = List<Int>()
   for at, sound in drawn {
-    features = sound.features.map(
-      feature => "{feature.sign.text}{feature.name.text}{feature.separator.text}"
-    )
-    line_number = file.add(sound.spelling.typed, features.join(""), sound.layout)
+    line_number = file.add(sound.spelling.typed, sound.typed_features(), sound.layout)
     if sound.is_bad(drawn[..at]) { bad.push(line_number) }
   }
 
@@ -226,10 +227,8 @@ test "whichever separators a line has, it gives the same sound or is refused" (
   after_spelling: Separator,
 ) {
   [sound] = corrected([drawn]) else return
-  features =
-    sound.features.map(feature => "{feature.sign.text}{feature.name.text}{feature.separator.text}")
-
-  line = "{before?.text else ""}{sound.spelling.typed}{after_spelling.text}{features.join("")}"
+  start = "{before?.text else ""}{sound.spelling.typed}{after_spelling.text}"
+  line = start + sound.typed_features()
   found = parse(line) catch Mistakes(_) { return }
   expect found == parse(line.replace(",", " "))
 }
