@@ -5,8 +5,18 @@
   chosen, can appear in a description, and counts as one feature there. A sound lacks every feature
   that its line doesn't give it. There is no third, "unspecified" value.
 - **Is `pa` ~ `pan` a pair?** Taken as no. "Differ in exactly one position" is read as one sound
-  standing in place of another, in words with the same number of sounds.
+  standing in place of another, in words with the same number of sounds. So with only those two
+  words, opening n says "No two words are told apart by this sound alone."
 - **Is `sh` one sound when `s`, `h` and `sh` all exist?** Taken as yes. She writes `s.h` for two.
+- **Can a tone mark be a sound of its own?** Only on a letter that Unicode has no joined form for.
+  With the sounds m, a, ɛ and a bare acute accent, `mɛ́` loads, but `má` is refused until á is listed.
+  Splitting every accent from its letter would allow both, and would put each tone in a position.
+- **Should features be declared before they're used?** Taken as no. So a slip such as `Voiced`,
+  `vioced` or `voiced;` makes a new feature with no message, and so does `0voiced`.
+- **Can a spelling have a semicolon or a colon?** Taken as yes, since `t;` and `a:` are in use. So
+  `p;labial;stop`, from a spreadsheet, is one sound with no features.
+- **Does `#` begin a comment in the middle of a word?** Taken as yes. So `pala#ta` is the word
+  `pala` with no message, though linguists write `#` for a word's edge.
 
 ## Rules that must always hold
 1. The features that I choose show me exactly the sounds that fit all of them.

@@ -57,7 +57,8 @@ Stet's own libraries.
   read by itself. Sounds in a row never have the letters of a single sound, as s and h have those of
   sh, unless a dot comes between them.
 - The sounds of a word exist, and spell it exactly, apart from its dots.
-- A word is refused only if no sounds spell one of its parts, or it's nothing but dots.
+- A word is refused only if no sounds spell one of its parts, or it's nothing but dots. An accented
+  letter such as á needs a sound of its own: the sounds a and a bare accent don't spell it.
 
 **Features and descriptions.**
 - Chosen features select exactly the sounds that fit them all, once each.
@@ -76,7 +77,8 @@ Stet's own libraries.
   exactly one position, where they have the two sounds in question. No such pair is missing, and
   none is there twice.
 
-**The screen.** These proofs stop where text is handed to the terminal library.
+**The screen.** These proofs stop where text is handed to the terminal library, which cuts off a row
+that's too long, such as a far neighbor's differences, and ends it with "…".
 - A notation such as `[+labial -voiced]` has just the features that it was written from.
 - The Description panel is given the current description, its true number of features, the marked
   sounds and every extra. It says "Exact" only if there are no extras, and "the fewest possible"
@@ -90,8 +92,9 @@ Stet's own libraries.
   proved never to panic, but a panic while a key is handled only undoes that key.
 
 ## What's only tested
-- Cutting a file into lines, comments and words, and treating an accent the same however it was
-  typed. This is compared with a plain scan, and with drawn files in many layouts.
+- Cutting a file into lines, comments and words, ignoring invisible characters, and treating an
+  accent the same however it was typed. This is compared with a plain scan, and with drawn files in
+  many layouts.
 - The order of features and meanings, that words which sound alike keep the first spelling, and the
   wording of mistakes.
 - Opening the files, passing on what they held, exit codes, and putting the terminal back.
@@ -101,7 +104,8 @@ Stet's own libraries.
   uses up to 6 sounds, 4 features and 10 words, on a screen where they all fit. Clicks and other
   screen sizes are tried mainly for crashes.
 - That the background search delivers its result, even if the marks change while it runs.
-- Speed. With 149 sounds and some 150,000 words, loading and opening a sound each take under a
-  second. Finding the shortest description is a hard problem in general. It's immediate for one of
-  300 sounds with 80 arbitrary features, but can take hours or more among thousands with hundreds.
-  The screen then shows the best so far, says that it's still looking, and keeps taking keys.
+- Speed. With 149 sounds and some 150,000 words, loading and opening a sound each take a second or
+  two at most. Finding the shortest description is a hard problem in general. It's immediate for
+  inventories like those of real languages. It can take minutes or far more when the answer has
+  dozens of features, as for a sound that has none, among 300 that each have 3 of 80 at random. The
+  screen then shows the best so far, says that it's still looking, and keeps taking keys.
