@@ -1,18 +1,6 @@
 # Notes
 
 ## Open questions about the spec
-- **Does lacking a feature count as a feature?** Taken as yes, as in phonology: `-voiced` can be
-  chosen, can appear in a description, and counts as one feature there. A sound lacks every feature
-  that its line doesn't give it. There is no third, "unspecified" value.
-- **Is `pa` ~ `pan` a pair?** Taken as no. "Differ in exactly one position" is read as one sound
-  standing in place of another, in words with the same number of sounds. So with only those two
-  words, opening n says "No two words are told apart by this sound alone."
-- **Is `sh` one sound when `s`, `h` and `sh` all exist?** Taken as yes. She writes `s.h` for two.
-- **Can a tone mark be a sound of its own?** Only on a letter that Unicode has no joined form for.
-  With the sounds m, a, ɛ and a bare acute accent, `mɛ́` loads, but `má` is refused until á is listed.
-  Splitting every accent from its letter would allow both, and would put each tone in a position.
-- **Should features be declared before they're used?** Taken as no. So a slip such as `Voiced`,
-  `vioced` or `voiced;` makes a new feature with no message, and so does `0voiced`.
 - **Can a spelling have a semicolon or a colon?** Taken as yes, since `t;` and `a:` are in use. So
   `p;labial;stop`, from a spreadsheet, is one sound with no features.
 - **Does `#` begin a comment in the middle of a word?** Taken as yes. So `pala#ta` is the word
@@ -29,6 +17,13 @@
 7. No sound or word in my files is silently dropped.
 
 ## Other rules
+- Lacking a feature counts as a feature: `-voiced` can be chosen, can appear in a description, and
+  counts as one feature there. A sound lacks every feature that its line doesn't give it. There is
+  no third, "unspecified" value.
+- A pair is one sound in place of another, never a sound added. So `pa` and `pan` aren't a pair.
+- `sh` is one sound, even when `s` and `h` are sounds too, unless it's written `s.h`.
+- A letter such as á needs a sound of its own. A bare tone mark works as a sound only on a letter
+  that Unicode has no joined form for, as in `ɛ́`.
 - Only one shortest description is shown. Among equals the search leans toward `+` features and
   earlier ones, but doesn't promise them.
 - When there are extras, the description is the shortest that adds only those extras.
