@@ -46,6 +46,13 @@ test "a comma doesn't join features to a spelling" {
   ]
 }
 
+test "nor does a semicolon, though a spelling may have a colon" {
+  expect mistakes("p;labial;stop\na: vowel long\nt; stop") == [
+    "1: p;labial;stop has a semicolon, but a spelling needs a space after it",
+    "3: t; has a semicolon, but a spelling needs a space after it",
+  ]
+}
+
 test "comments, blank lines, CR LF and a byte-order mark are skipped" {
   expect parsed("\u{feff}# Stops\r\n\r\n  p\u{a0}stop  # as in spin\r\n") == ["p=stop"]
 }

@@ -26,10 +26,12 @@ const sample_words = """
   pasha river
   """
 
-fn sample_app() -> App {
-  language = sound_file.parse(sample_sounds)
-  App.new(language, word_file.parse(sample_words, language))
+fn app_of(sounds: Str, words: Str = "") -> App {
+  language = sound_file.parse(sounds)
+  App.new(language, word_file.parse(words, language))
 }
+
+fn sample_app() -> App { app_of(sample_sounds, sample_words) }
 
 fn render(edit session: ui.Session, edit state: App) -> Text {
   session.render((edit provider) => with ui.View = edit provider { show(edit state) }).text()
@@ -46,8 +48,8 @@ fn finish_search(edit state: App) {
 }
 
 // Returns the text on the screen after each group of keys is typed, with runs of spaces closed up.
-fn screen_after(groups: [Str]) -> Text {
-  var state = sample_app(), session = ui.Session.new((80, 24))
+fn screen_after(groups: [Str], take start: App = sample_app()) -> Text {
+  var state = start, session = ui.Session.new((80, 24))
   for keys in groups {
     session.send_keys(keys)
     _ = render(edit session, edit state)
@@ -94,6 +96,13 @@ test "marking a natural group gives its shortest description" {
   expect screen.contains("│ ●p ●b m t d sh a │") and screen.contains("│ [+labial +stop] │")
   expect screen.contains("│ Exact. 2 features, the fewest possible.")
   expect screen.contains("│ ● Marked: p b │") and not screen.contains("extras")
+}
+
+test "semicolons between features don't spoil a description" {
+  state = app_of("p labial; stop\nb labial; stop; voiced\nm labial voiced nasal\nt stop")
+  screen = screen_after(["\t ", right, " ", right, " "], state)
+  expect screen.contains("│ Exact. 1 feature") and screen.contains("│ [+labial] │")
+  expect state.inventory.features == ["labial", "stop", "voiced", "nasal"]
 }
 
 test "marking any other group names the extras" {
