@@ -57,6 +57,7 @@ spec fn is_good(entries: [Entry], at: Int) -> Bool {
   entries.get(at) is some(entry)
     and not entry.first_word.contains(".")
     and not entry.first_word.contains(",")
+    and not entry.first_word.contains(";")
     and are_features(feature_words(entry.rest))
     and every earlier in entries[..at] { earlier.first_word != entry.first_word }
 }

@@ -146,6 +146,8 @@ table Separator | text: Str {
   space         | " "
   comma         | ","
   both          | " , "
+  semicolon     | ";"
+  all_three     | "; ,"
   no_break      | "\u{a0}"
 }
 
@@ -237,5 +239,23 @@ test "whichever separators a line has, it gives the same sound or is refused" (
   start = "{before?.text else ""}{sound.spelling.typed}{after_spelling.text}"
   line = start + sound.typed_features()
   found = parse(line) catch Mistakes(_) { return }
-  expect found == parse(line.replace(",", " "))
+  expect found == parse(line.replace(",", " ").replace(";", " "))
+}
+
+table Piece | text: Str {
+  name      | "low"
+  minus     | "-"
+  colon     | ":"
+  comma     | ","
+  semicolon | ";"
+  space     | " "
+  line_end  | "\n"
+}
+
+test "anywhere in a file, a semicolon does just what a comma does" (pieces: List<Piece>) {
+  text = pieces.map(piece => piece.text).join("")
+  with_commas = text.replace(";", ",")
+  bad_lines = mistakes(text).map(mistake => mistake.cut(':').0.to_int())
+  expect bad_lines == mistakes(with_commas).map(mistake => mistake.cut(':').0.to_int())
+  if bad_lines.is_empty() { expect parse(text) == parse(with_commas) }
 }
