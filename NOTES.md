@@ -1,8 +1,6 @@
 # Notes
 
 ## Open questions about the spec
-- **Can a spelling have a semicolon or a colon?** Taken as yes, since `t;` and `a:` are in use. So
-  `p;labial;stop`, from a spreadsheet, is one sound with no features.
 - **Does `#` begin a comment in the middle of a word?** Taken as yes. So `pala#ta` is the word
   `pala` with no message, though linguists write `#` for a word's edge.
 
@@ -37,7 +35,7 @@
 - Invisible characters, such as byte-order marks, zero-width spaces and joiners, and soft hyphens,
   are ignored wherever they are, even in a meaning.
 - The minus before a feature may also be −, –, — or a word processor's hyphen (U+2010, U+2011).
-- A sound's spelling can't contain a space, a dot, a comma or `#`.
+- A sound's spelling can't contain a space, a dot, a comma, a semicolon or `#`. It can have a colon.
 - Words with the same sounds are one word, with the first one's spelling and all of their meanings.
 - A mistake in a file, such as a repeated sound or a word with an unknown letter, stops the program
   with exit code 1 before the screen opens. Every bad line of that file is listed. A file with no

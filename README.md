@@ -26,10 +26,10 @@ an extra.
 ## Files
 Both are UTF-8, with one entry on each line. `#` begins a comment.
 
-**Sounds:** a spelling, a space, and then the features that the sound has, with spaces or commas
-between them. Name the features as you like, but don't begin a name with a bracket or another
-symbol. `+voiced` means `voiced`, and `-voiced` is the same as leaving it out. Features aren't
-declared, so a slip such as `Voiced` or `vioced` makes a new feature, with no message.
+**Sounds:** a spelling, a space, and then the features that the sound has, with spaces, commas or
+semicolons between them. Name the features as you like, but don't begin a name with a bracket or
+another symbol. `+voiced` means `voiced`, and `-voiced` is the same as leaving it out. Features
+aren't declared, so a slip such as `Voiced` or `vioced` makes a new feature, with no message.
 
     s   fricative sibilant
     sh  fricative sibilant palatal

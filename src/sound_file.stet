@@ -127,16 +127,20 @@ fn parse_sound(entry: Entry, is_repeat: Bool, edit feature_ids: Map<Text, Featur
     fail BadLine { message: "{spelling} has a dot, which is kept for separating sounds" }
   }
 
-  // This isn't read as a space, since "p, t, k" would then be one sound with two features.
+  // These aren't read as spaces, since "p, t, k" would then be one sound with two features.
   if spelling.contains(",") {
     fail BadLine { message: "{spelling} has a comma, but a spelling needs a space after it" }
+  }
+
+  if spelling.contains(";") {
+    fail BadLine { message: "{spelling} has a semicolon, but a spelling needs a space after it" }
   }
 
   Sound { spelling, features: parse_features(feature_words(entry.rest), edit feature_ids) }
 }
 
 fn feature_words(text: Str) -> List<Text> {
-  unicode.words(text.replace(",", " ")).map(word => copy word)
+  unicode.words(text.replace(",", " ").replace(";", " ")).map(word => copy word)
 }
 
 // Gives the next id to each feature that hasn't been seen before.
