@@ -3,6 +3,8 @@ import sockets { FakeSignals }
 import system { FakeDisk, FakeEnv, FakeLog, FakeStdin, FakeStdout }
 import unix { FakeTerminal }
 
+const example_sounds: [u8] = embed "../example/sounds.txt"
+
 fn disk_with_language() -> FakeDisk {
   var disk = FakeDisk.new()
   disk.files["sounds.txt"] = copy "p labial\nb labial voiced\na vowel voiced\n".bytes
@@ -53,6 +55,18 @@ test "mistakes in the sounds are listed by line, and the screen never opens" {
   ]
 }
 
+test "a semicolon or a # in a spelling, or a # in a feature, is a mistake" {
+  sounds = "p;labial;stop\na: vowel long\nt; stop\nb labial#x stop voiced\nk# stop\n"
+  Fs.files["sounds.txt"] = copy sounds.bytes
+  expect main() == 1 and Stdout.out.is_empty()
+  expect Log.lines == [
+    "sounds.txt:1: p;labial;stop has a semicolon, but a spelling needs a space after it",
+    "sounds.txt:3: t; has a semicolon, but a spelling needs a space after it",
+    "sounds.txt:4: expected a feature such as voiced or -voiced, but found labial#x",
+    "sounds.txt:5: k# has a #, but a comment needs a space before it",
+  ]
+}
+
 test "a file with no sounds is refused" {
   Fs.files["sounds.txt"] = copy "# Nothing yet\n".bytes
   expect main() == 1 and Log.lines == ["sounds: sounds.txt lists no sounds"]
@@ -74,6 +88,14 @@ test "a word with an unknown sound is reported, and isn't just left out" {
   Fs.files["words.txt"] = copy "pa\npika\n".bytes
   expect main() == 1
   expect Log.lines == ["words.txt:2: in pika, no sound matches the start of ika"]
+}
+
+test "a # inside a word is a mistake, and doesn't cut the word short" {
+  Fs.files["sounds.txt"] = copy example_sounds
+  Fs.files["words.txt"] = copy "pala#ta leaf\nbala child\n".bytes
+  Stdin.after(1s, "q")
+  expect main() == 1 and Stdout.out.is_empty()
+  expect Log.lines == ["words.txt:1: in pala#ta, no sound matches the start of #ta"]
 }
 
 test "the word list is optional" {

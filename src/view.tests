@@ -7,6 +7,8 @@ const down = "\x1b[B"
 const escape = "\x1b"
 const right = "\x1b[C"
 
+const example_sounds: Str = embed "../example/sounds.txt"
+
 const sample_sounds = """
   p  consonant labial stop
   b  consonant labial stop voiced
@@ -146,6 +148,11 @@ test "opening a sound lists its neighbors, and its pairs with the nearest" {
 test "the pairs follow the selected neighbor" {
   expect screen_after(["\t\r", down]).contains("No two words differ only by p and t.")
   expect screen_after(["\t\r", down, down, down]).contains("│ pata leaf ~ mata eye │")
+}
+
+test "a # in a meaning is plain text, unless a space comes before it" {
+  state = app_of(example_sounds, "pala the note C#; a tune # check this\nbala #child")
+  expect screen_after(["\t\r"], state).contains("│ pala the note C#; a tune ~ bala │")
 }
 
 test "Enter opens a neighbor in turn" {
