@@ -21,11 +21,12 @@ pub table Filler   | text: Str {
   indented_comment | "  #"
 }
 
-pub table Ending | text: Str {
-  nothing        | ""
-  spaces         | " \t"
-  comment        | " # not # this"
-  close_comment  | "#sa"
+pub table Ending   | text: Str {
+  nothing          | ""
+  spaces           | " \t"
+  comment          | " # not # this"
+  close_comment    | "\t#sa"
+  no_break_comment | "\u{a0}#sa"
 }
 
 pub data LineLayout { above: Filler?, indent: Space?, gap: Space, ending: Ending }

@@ -14,12 +14,13 @@ table Piece      | char: Char {
 fn expected_entries(pieces: [Piece]) -> List<Entry> {
   var found = List<Entry>(), line_number = 1, is_comment = false, spaces = ""
   for at, piece in pieces {
+    follows_text = at > 0 and pieces[at - 1] is :letter | :other_letter | :comma | :hash
     match piece {
       :lf if at > 0 and pieces[at - 1] is :cr => {}
       :lf | :cr | :separator => (line_number, is_comment) = (line_number + 1, false)
-      :hash => is_comment = true
+      :hash if not follows_text => is_comment = true
       :space | :no_break_space => spaces.push_char(piece.char)
-      :letter | :other_letter | :comma => if not is_comment {
+      :letter | :other_letter | :comma | :hash => if not is_comment {
         gap = replace(edit spaces, "")
         if found.last()?.line_number != line_number {
           found.push(Entry { line_number, first_word: "{piece.char}", rest: "" })

@@ -17,6 +17,7 @@ spec fn is_written_as(said: Statement, word: [u8]) -> Bool {
     and not is_signed
     and not (name.decode_char(0) is some((first, _)) and unicode.is_punctuation_or_symbol(first))
     and not name.has(' ')
+    and not name.has('#')
     and if said.is_present {
       word == name or word == "+" + name
     } else {
@@ -58,6 +59,7 @@ spec fn is_good(entries: [Entry], at: Int) -> Bool {
     and not entry.first_word.contains(".")
     and not entry.first_word.contains(",")
     and not entry.first_word.contains(";")
+    and not entry.first_word.contains("#")
     and are_features(feature_words(entry.rest))
     and every earlier in entries[..at] { earlier.first_word != entry.first_word }
 }

@@ -105,8 +105,8 @@ test "whatever mark is before a name, the line states that feature or is refused
   for range in ranges.chunks(2) {
     for code in range[0]..=range[1] {
       mark = Char.of(u32(code)) else panic("it's a character")
-      if mark == '#' { continue }  // That begins a comment.
       for word in ["{mark}{sign}voiced", "{sign}{mark}voiced"] {
+        if word.starts_with("#") { continue }  // That begins a comment.
         found = parse("p {word}") catch Mistakes(_) { continue }
         expect found.features == ["voiced"]
       }
@@ -123,6 +123,7 @@ table Spelling | typed: Str | normal: Str {
   whole_accent | "\u{e3}"   | "\u{e3}"
   added_accent | "a\u{303}" | "\u{e3}"
   dotted       | "t.s"      | "t.s"
+  with_hash    | "k#"       | "k#"
 }
 
 table Name   | text: Str {
@@ -130,6 +131,7 @@ table Name   | text: Str {
   lower      | "lower"
   hyphenated | "mid-low"
   accented   | "ferm\u{e9}"
+  with_hash  | "low#x"
   missing    | ""
 }
 
@@ -158,13 +160,13 @@ type DrawnFeatures = List<DrawnFeature> where it.size <= 5
 data DrawnSound { spelling: Spelling, features: DrawnFeatures, layout: LineLayout }
 
 fn DrawnFeature.is_bad(self, earlier: [DrawnFeature]) -> Bool {
-  @name is :missing
+  @name is :missing | :with_hash
     or @sign is :doubled
     or earlier.any(other => other.name == @name and other.sign.is_present != @sign.is_present)
 }
 
 fn DrawnSound.is_bad(self, earlier: [DrawnSound]) -> Bool {
-  @spelling is :dotted
+  @spelling is :dotted | :with_hash
     or earlier.any(other => other.spelling.normal == @spelling.normal)
     or any at, feature in @features { feature.is_bad(@features[..at]) }
 }

@@ -50,7 +50,7 @@ test "any text is either read or refused" (text: Text) {
   expect found.words.all((sounds, _) => not sounds.is_empty())
 }
 
-// x is no sound's letter.
+// Neither x nor # is a sound's letter.
 table Letter   | typed: Str | normal: Str {
   s            | "s"        | "s"
   h            | "h"        | "h"
@@ -59,18 +59,22 @@ table Letter   | typed: Str | normal: Str {
   whole_accent | "\u{e3}"   | "\u{e3}"
   added_accent | "a\u{303}" | "\u{e3}"
   x            | "x"        | "x"
+  a_and_hash   | "a#"       | "a#"
 }
 
 table Meaning | text: Str {
   missing     | ""
   short       | "sa"
   long        | "the  open sea, at dawn."
+  with_hash   | "C#; a,#b"
 }
 
 type Letters = List<Letter> where 1 <= it.size <= 4
 data DrawnWord { letters: Letters, meaning: Meaning, layout: LineLayout }
 
-fn DrawnWord.is_bad(self) -> Bool { @letters.has(:x) or @letters.all(letter => letter is :dot) }
+fn DrawnWord.is_bad(self) -> Bool {
+  @letters.any(letter => letter is :x | :a_and_hash) or @letters.all(letter => letter is :dot)
+}
 
 fn DrawnWord.spelling(self) -> Text { @letters.map(letter => letter.normal).join("") }
 
