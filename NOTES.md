@@ -1,8 +1,7 @@
 # Notes
 
 ## Open questions about the spec
-- **Does `#` begin a comment in the middle of a word?** Taken as yes. So `pala#ta` is the word
-  `pala` with no message, though linguists write `#` for a word's edge.
+None.
 
 ## Rules that must always hold
 1. The features that I choose show me exactly the sounds that fit all of them.
@@ -13,6 +12,8 @@
 5. The two words of a listed pair differ in exactly one position, and no such pair is missing.
 6. A sound's neighbors are listed nearest first.
 7. No sound or word in my files is silently dropped.
+8. A semicolon or a `#` is read by the rules under Files in README.md, or its line is refused. Only
+   a comment is ever skipped.
 
 ## Other rules
 - Lacking a feature counts as a feature: `-voiced` can be chosen, can appear in a description, and

@@ -24,12 +24,15 @@ The number beside a feature is how many of the sounds shown have it. ● is a ma
 an extra.
 
 ## Files
-Both are UTF-8, with one entry on each line. `#` begins a comment.
+Both are UTF-8, with one entry on each line. `#` begins a comment at the start of a line or after
+white space. Any other `#` is a mistake in a spelling, a feature or a word, and is plain text in a
+meaning.
 
 **Sounds:** a spelling, a space, and then the features that the sound has, with spaces, commas or
 semicolons between them. Name the features as you like, but don't begin a name with a bracket or
 another symbol. `+voiced` means `voiced`, and `-voiced` is the same as leaving it out. Features
 aren't declared, so a slip such as `Voiced` or `vioced` makes a new feature, with no message.
+A comma or a semicolon in a spelling is a mistake.
 
     s   fricative sibilant
     sh  fricative sibilant palatal

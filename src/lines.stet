@@ -26,7 +26,18 @@ fn normalized(text: Str) -> Text {
 }
 
 // Returns what comes before any comment, without the spaces around it.
-fn content(line: Str) -> Str { unicode.trim(line.cut('#').0) }
+fn content(line: Str) -> Str { unicode.trim(before_comment(line)) }
+
+// A # begins a comment only at the start of a line or after white space.
+fn before_comment(line: Str) -> Str {
+  var can_begin = true
+  for (at, char) in unicode.char_indices(line) {
+    if char == '#' and can_begin { return line[..at] }
+    can_begin = char.is_space()
+  }
+
+  line
+}
 
 // Returns an entry for each line that isn't blank or a comment.
 pub fn entries(text: Str) -> List<Entry> {

@@ -138,6 +138,10 @@ fn parse_sound(entry: Entry, is_repeat: Bool, edit feature_ids: Map<Text, Featur
     fail BadLine { message: "{spelling} has a semicolon, but a spelling needs a space after it" }
   }
 
+  if spelling.contains("#") {
+    fail BadLine { message: "{spelling} has a #, but a comment needs a space before it" }
+  }
+
   Sound { spelling, features: parse_features(feature_words(entry.rest), edit feature_ids) }
 }
 
@@ -181,13 +185,15 @@ fn parse_features(words: [Text], edit feature_ids: Map<Text, FeatureId>) -> List
   List.filled_by(feature_ids.size, feature => stated.get(feature) == true)
 }
 
-// Returns none unless this is a name of one word, with at most one sign before it.
+// Returns none unless this is a name of one word and no #, with at most one sign before it.
 fn statement(word: Str) -> Statement? {
   claim every said: Statement { (result == said) == is_written_as(said, word) }
 
   sign = sign_of(word)
   name = word[sign.size..]
-  if name.is_empty() or name.has(' ') or not sign_of(name).is_empty() { return none }
+  if name.is_empty() or name.has(' ') or name.has('#') or not sign_of(name).is_empty() {
+    return none
+  }
 
   // Otherwise "[-voiced]" would be a feature that the sound has.
   if begins_with_symbol(name) { return none }
