@@ -155,6 +155,17 @@ test "a # in a meaning is plain text, unless a space comes before it" {
   expect screen_after(["\t\r"], state).contains("│ pala the note C#; a tune ~ bala │")
 }
 
+test "a sound that's only added to a word makes no pair, and isn't said to tell nothing apart" {
+  keys = "\t{right.repeat(16)}\r"
+  state = app_of(example_sounds, "pala\npalan")
+  screen = screen_after([keys], state)
+  expect screen.contains("╭ Sound n ")
+  expect screen.contains("│ No two words differ only by having another sound in its place. │")
+  for at in 0..state.inventory.sounds.size - 1 {
+    expect screen_after([keys, down.repeat(at)], state).contains(": 0 word pairs")
+  }
+}
+
 test "Enter opens a neighbor in turn" {
   expect screen_after(["\t\r", "\r"]).contains("│ bata child ~ pata leaf │")
 }
