@@ -115,6 +115,18 @@ pub fn Language.pairs(self, opened: Int, other: Int) -> List<Text> {
   found
 }
 
+// Says that putting another sound in this one's place turns some word into another.
+pub fn Language.can_replace(self, sound: Int) -> Bool {
+  words = @words()
+  any word in words {
+    any at, found in word {
+      found == sound and any other in @all_sounds() {
+        other != sound and words.has(word[..at] + [other] + word[at + 1..])
+      }
+    }
+  }
+}
+
 pub fn Language.neighbors(self, opened: Int) -> List<Int> {
   @all_sounds().filter(sound => sound != opened).sorted_by(sound => {
     (terms(@differences(opened, sound)).size, -@pairs(opened, sound).size, sound)

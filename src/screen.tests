@@ -209,8 +209,8 @@ fn Trial.check_summary(self, opened: Int) {
   named = top.first_items(4).map(((other, count)) => "{spelling(other)} ({count})").join(", ")
   summary = if @language.words().is_empty() {
     "No words are loaded, so there are no pairs to find."
-  } else if total == 0 {
-    "No two words are told apart by this sound alone."
+  } else if not @language.can_replace(opened) {
+    "No two words differ only by having another sound in its place."
   } else {
     "It tells apart {total.with_noun("pair")} of words. Top contrasts: {named}."
   }
