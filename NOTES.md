@@ -1,7 +1,9 @@
 # Notes
 
 ## Open questions about the spec
-None.
+- **Should the pairs panel's sentence change too?** With only `papa` and `baba`, it says "No two
+  words differ only by p and b." They differ in two positions, so they aren't a pair, but the
+  sentence could be read as false. Taken as no, since it's about one position, as the summary's is.
 
 ## Rules that must always hold
 1. The features that I choose show me exactly the sounds that fit all of them.

@@ -36,7 +36,9 @@ pub fn show(edit app: App, opened: OpenSound) {
 fn summary(app: App, opened: OpenSound) -> Text {
   if app.lexicon.words.is_empty() { return "No words are loaded, so there are no pairs to find." }
   total = opened.neighbors.sum(neighbor => neighbor.pairs.size)
-  if total == 0 { return "No two words are told apart by this sound alone." }
+  if total == 0 {
+    return "No two words differ only by having another sound in its place."
+  }
 
   counts = opened.neighbors.map(neighbor => (neighbor.sound, neighbor.pairs.size))
   busiest = counts.filter(((_, count)) => count > 0).sorted_by(((_, count)) => -count)
