@@ -5,6 +5,7 @@ import extra/tui { Frame }
 import ./app { App }
 import ./description { Description }
 import ./model { Language, Wishes, feature_names, notation, spelling, terms }
+import ./panels
 import ./shortener { Draft, SharedDraft }
 import ./sound_file
 import ./view
@@ -71,27 +72,7 @@ fn Trial.focus(edit self, name: Str) {
   expect @session.focused_name() == name
 }
 
-// Returns the title and the lines of the panel whose title begins so, with spaces closed up.
-fn Trial.panel(self, title: Str) -> List<Text> {
-  text = @frame.text()
-  lines = text.lines()
-  top = lines.find_where(line => line.contains("╭ {title}")) else panic("no {title} in\n{text}")
-  left = lines[top].cut_text("╭ {title}").0.char_count()
-  var found = List<Text>()
-  for line in lines[top..] {
-    chars = line.char_list()[left..]
-    if chars[0] == '╰' { break }
-    var inside = ""
-    for char in chars[1..] {
-      if char is '│' | '╮' { break }
-      if char != '─' { inside.push_char(char) }
-    }
-
-    if not inside.is_blank() { found.push(inside.words().list().join(" ")) }
-  }
-
-  found
-}
+fn Trial.panel(self, title: Str) -> List<Text> { panels.read_panel(@frame, title) }
 
 fn Trial.shown(self) -> List<Int> { @language.selected(@chosen) }
 
