@@ -62,3 +62,35 @@ test "all ten differences between ch and w can be read, and so can their pair" {
     "[+labial +voiced +dorsal +sonorant +high +back -stop -coronal -palatal -sibilant]"
   )
 }
+
+// Two sounds, p and b, differ in each of these features. Some names are wider than the screen.
+type NameParts = Int where 1 <= it <= 24
+data Difference { is_of_b: Bool, parts: NameParts, is_wide: Bool }
+type Differences = List<Difference> where 1 <= it.size <= 30
+
+fn check_differences(differences: [Difference], has_pair: Bool) {
+  var of_p = List<Text>(), of_b = List<Text>()
+  for at, difference in differences {
+    letter = if difference.is_wide { "音" } else { "f" }
+    name = List.filled_by(difference.parts, part => "{letter}{at}x{part}").join("-")
+    if difference.is_of_b { of_b.push(name) } else { of_p.push(name) }
+  }
+
+  var screen = Screen("p {of_p.join(" ")}\nb {of_b.join(" ")}", if has_pair { "p\nb" } else { "" })
+  screen.press("\t\r\t")
+  terms = of_b.map(name => "+{name}") + of_p.map(name => "-{name}")
+  expect screen.scroll_through("p ~ b").join("").replace(" ", "").contains("[{terms.join("")}]")
+}
+
+test "every difference can be read in full, however long its name" (
+  differences: Differences,
+  has_pair: Bool,
+) {
+  check_differences(differences, has_pair)
+}
+
+test "so can each of a thousand" {
+  thousand =
+    List.filled_by(1000, at => Difference { is_of_b: at % 2 == 0, parts: 1, is_wide: false })
+  check_differences(thousand, each(false, true))
+}

@@ -201,12 +201,16 @@ fn Trial.check_summary(self, opened: Int) {
   expect @panel("Sound ").join(" ") == "Sound {spelling(opened)} {summary} {features}"
 }
 
+fn written(differences: Wishes) -> Text {
+  if terms(differences).is_empty() { return "nothing: they have the same features" }
+  notation(differences)
+}
+
 fn Trial.check_neighbors(self, opened: Int) {
   rows = @language.neighbors(opened).map(other => {
     differences = @language.differences(opened, other)
-    distance = terms(differences).size
-    how = if distance == 0 { "nothing: they have the same features" } else { notation(differences) }
-    "{spelling(other)} {distance} {@language.pairs(opened, other).size} {how}"
+    pairs = @language.pairs(opened, other)
+    "{spelling(other)} {terms(differences).size} {pairs.size} {written(differences)}"
   })
 
   without_bars = @panel("Neighbors")[2..].map(row => row.replace("■", "").words().list().join(" "))
@@ -217,10 +221,11 @@ fn Trial.check_pairs(self, opened: Int, other: Int) {
   (first, second, pairs) = (spelling(opened), spelling(other), @language.pairs(opened, other))
   lines = @panel("{first} ~ ")
   expect lines[0] == "{first} ~ {second}: {pairs.size.with_noun("word pair")}"
+  expect lines[1] == "{second} differs by {written(@language.differences(opened, other))}"
   if pairs.is_empty() {
-    expect lines[1..] == ["No two words differ only by {first} and {second}."]
+    expect lines[2..] == ["No two words differ only by {first} and {second}."]
   } else {
-    expect lines[1..].sorted() == pairs.sorted()
+    expect lines[2..].sorted() == pairs.sorted()
   }
 
   picked_out = @frame.runs().flat_map(row => {
