@@ -16,6 +16,7 @@
 7. No sound or word in my files is silently dropped.
 8. A semicolon or a `#` is read by the rules under Files in README.md, or its line is refused. Only
    a comment is ever skipped.
+9. I can reach every sound, neighbor, difference and pair on an 80 by 24 screen.
 
 ## Other rules
 - Lacking a feature counts as a feature: `-voiced` can be chosen, can appear in a description, and

@@ -18,10 +18,11 @@ Try this: press Tab, then Space to mark p, then Right and Space to mark b. The d
 | Sounds | Space, Enter | Mark or unmark the sound, open it |
 | Main screen | a, x | Mark all the sounds that are shown, unmark everything |
 | Main screen | u, c | Use the description as the chosen features, clear the chosen features |
-| An opened sound | Up and Down, Enter, Esc | See a neighbor's pairs, open that neighbor, go back |
+| An opened sound | Up and Down, Enter, Esc | See a neighbor's differences and pairs, open that neighbor, go back |
 
 The number beside a feature is how many of the sounds shown have it. ● is a marked sound, and ○ is
-an extra.
+an extra. A neighbor's row may be cut short, so the panel below it has the selected neighbor's
+differences in full, above its pairs. Press Tab to scroll that panel with the arrows.
 
 ## Files
 Both are UTF-8, with one entry on each line. `#` begins a comment at the start of a line or after

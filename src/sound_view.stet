@@ -1,9 +1,10 @@
-// The screen for an opened sound: its neighbors, and the word pairs for the one that's selected.
+// The screen for an opened sound: its neighbors, and the selected one's differences and word pairs.
 import extra/term_ui as ui
 import extra/tui { Run, Style }
 import ./app { App, OpenSound }
 import ./contrasts { Neighbor }
 import ./inventory { Inventory, SoundId, are_feature_names, reads_as }
+import ./lexicon { Pair }
 
 const muted = Style { dim: true }
 const contrast_style = Style { color: :yellow, bold: true, underline: true }
@@ -79,9 +80,7 @@ fn neighbor_cell(inventory: Inventory, neighbor: Neighbor, column: Size, most_pa
       1 => cell == signed_decimal(neighbor.differences.size)
       2 => cell == signed_decimal(neighbor.pairs.size)
       3 => true
-      else => neighbor.differences.is_empty()
-        or not are_feature_names(inventory.features)
-        or reads_as(cell, inventory.features, neighbor.differences)
+      else => cell == differences_text(inventory, neighbor)
     }
   }
 
@@ -91,9 +90,17 @@ fn neighbor_cell(inventory: Inventory, neighbor: Neighbor, column: Size, most_pa
     1 => ui.label("{neighbor.differences.size}", align: :right)
     2 => ui.label("{count}", Style { dim: count == 0 }, align: :right)
     3 => ui.label(bar(count, most_pairs), Style { color: :yellow })
-    _ if neighbor.differences.is_empty() => ui.label("nothing: they have the same features")
-    else => ui.label(inventory.notation(neighbor.differences))
+    else => ui.label(differences_text(inventory, neighbor))
   }
+}
+
+fn differences_text(inventory: Inventory, neighbor: Neighbor) -> Text {
+  claim neighbor.differences.is_empty()
+    or not are_feature_names(inventory.features)
+    or reads_as(result, inventory.features, neighbor.differences)
+
+  if neighbor.differences.is_empty() { return "nothing: they have the same features" }
+  inventory.notation(neighbor.differences)
 }
 
 // Each cell is one pair, until the longest bar would be too wide.
@@ -107,17 +114,23 @@ fn pairs_panel(app: App, sound: SoundId, neighbor: Neighbor) {
   count = neighbor.pairs.size
   title = "{first} ~ {second}: {count.with_noun("word pair", "word pairs")}"
   ui.panel(title, height: :percent(35), padding: (1, 0), () => {
-    if count == 0 {
-      return ui.text("No two words differ only by {first} and {second}.", muted)
-    }
+    // Each contrast's list has its own name, so that it starts at the top. Its first item has the
+    // differences in full, since the neighbor's row may be cut short.
+    ui.scroll_list("pairs {sound} {neighbor.sound}", 1 + count, item => {
+      if item > 0 { return pair_row(app, neighbor.pairs[item - 1]) }
+      ui.text("{second} differs by {differences_text(app.inventory, neighbor)}")
+      if count == 0 {
+        ui.text("No two words differ only by {first} and {second}.", muted)
+      }
+    })
+  })
+}
 
-    // Each contrast's list has its own name, so that it starts at the top.
-    ui.scroll_list("pairs {sound} {neighbor.sound}", count, at => ui.row(gap: 1, () => {
-      pair = neighbor.pairs[at]
-      ui.styled_text(word_runs(app, pair.first, pair.position), width: :fill)
-      ui.label("~", muted)
-      ui.styled_text(word_runs(app, pair.second, pair.position), width: :fill)
-    }))
+fn pair_row(app: App, pair: Pair) {
+  ui.row(gap: 1, () => {
+    ui.styled_text(word_runs(app, pair.first, pair.position), width: :fill)
+    ui.label("~", muted)
+    ui.styled_text(word_runs(app, pair.second, pair.position), width: :fill)
   })
 }
 
