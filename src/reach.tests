@@ -9,6 +9,7 @@ import ./view
 import ./word_file
 
 const down = "\x1b[B"
+const home = "\x1b[H"
 const right = "\x1b[C"
 
 const example_sounds: Str = embed "../example/sounds.txt"
@@ -33,6 +34,17 @@ fn Screen.press(edit self, keys: Str) {
 // Returns the words of the tile or the row that the cursor is drawn on.
 fn Screen.selected(self) -> List<Text> {
   ui.highlighted_text(@frame).words().map(word => copy word)
+}
+
+// Presses the key until the cursor stops, and returns the first word of each thing that it was on.
+fn Screen.walk(edit self, key: Str) -> List<Text> {
+  var seen = List<Text>()
+  while @selected().first() is some(word) and word != seen.last() {
+    seen.push(word)
+    @press(key)
+  }
+
+  seen
 }
 
 // Scrolls the panel that has the focus to its end, and returns each of the lines that it showed.
@@ -93,4 +105,74 @@ test "so can each of a thousand" {
   thousand =
     List.filled_by(1000, at => Difference { is_of_b: at % 2 == 0, parts: 1, is_wide: false })
   check_differences(thousand, each(false, true))
+}
+
+fn numbered(prefix: Str, count: Size) -> List<Text> {
+  List.filled_by(count, at => "{prefix}{at + 1}")
+}
+
+// The Nth sound has one feature, which is named for N's remainder by 7. Returns the screen with the
+// first sound opened, and the cursor on its last neighbor.
+fn check_sounds_and_neighbors(spellings: [Text]) -> Screen {
+  lines = List.filled_by(spellings.size, at => "{spellings[at]} f{(at + 1) % 7}")
+  var screen = Screen(lines.join("\n"))
+  screen.press("\t")
+  expect screen.walk(right) == spellings
+
+  screen.press("{home}\r")
+  others = List.filled_by(spellings.size - 1, at => at + 1).sorted_by(at => at % 7 != 0)
+  expect screen.walk(down) == others.map(at => spellings[at])
+  screen
+}
+
+test "the cursor reaches each of 100 sounds, and each of 99 neighbors" {
+  expect check_sounds_and_neighbors(numbered("s", 100)).selected()[..2] == ["s100", "2"]
+}
+
+type SoundCount = Int where 1 <= it <= 40
+type PrefixSize = Int where 0 <= it <= 30
+
+// Longer spellings leave fewer tiles in each row.
+test "it reaches them however the sounds fall into rows" (count: SoundCount, size: PrefixSize) {
+  _ = check_sounds_and_neighbors(numbered("s".repeat(size), count))
+}
+
+test "it reaches each of 100 features, and each sound that's left once they're all chosen" {
+  (features, spellings) = (numbered("feature", 100), numbered("s", 100))
+  lacking_all = features.map(name => "-{name}").join(" ")
+  var screen = Screen(spellings.map(spelling => "{spelling} {lacking_all}").join("\n"))
+  expect screen.walk(down) == features
+
+  screen.press(home + "-{down}".repeat(100) + "\t")
+  expect read_panel(screen.frame, "Sounds:")[1].starts_with("[-feature1 -feature2 ")
+  expect screen.walk(right) == spellings
+}
+
+// Opens p in the example, with a word in p and another in b for each ending.
+fn check_pairs(endings: [Text], meaning: Str) {
+  words = ["p", "b"].flat_map(first => endings.map(ending => "{first}{ending} {meaning}"))
+  var screen = Screen(example_sounds, words.join("\n"))
+  screen.press("\t\r")
+  expect screen.selected()[..3] == ["b", "1", "{endings.size}"]
+
+  screen.press("\t")
+  rows = screen.scroll_through("p ~ b: {endings.size} word pairs").filter(row => row.contains("~"))
+  without_meanings =
+    rows.map(row => row.words().filter(word => not meaning.contains(word)).join(" "))
+  expect without_meanings == endings.map(ending => "p{ending} ~ b{ending}")
+}
+
+test "scrolling shows each of 75 pairs, from pala ~ bala to punu ~ bunu" {
+  var endings = List<Text>()
+  for first in "aeiou".chars {
+    for second in "lmn".chars {
+      for third in "aeiou".chars { endings.push("{first}{second}{third}") }
+    }
+  }
+
+  check_pairs(endings, "")
+}
+
+test "a pair that's taller than its panel doesn't hide the next" {
+  check_pairs(["ala", "ima", "unu"], numbered("meaning", 40).join(" "))
 }
