@@ -49,6 +49,10 @@ fn summary(app: App, opened: OpenSound) -> Text {
 }
 
 fn neighbors_panel(edit app: App, opened: OpenSound) {
+  // The table has a row for every neighbor, and the cursor goes wherever the table puts it.
+  claim before ui.table_list(count: count) { count == opened.neighbors.size }
+  claim ui.table_list returned app.neighbor_cursor
+
   most_pairs = opened.neighbors.map(neighbor => neighbor.pairs.size).max() else 0
   columns = [
     ui.TableColumn { title: "Sound", width: :fixed(max(app.inventory.spelling_width(), 5)) },
@@ -66,6 +70,8 @@ fn neighbors_panel(edit app: App, opened: OpenSound) {
       count,
       app.neighbor_cursor,
       (row, column) => {
+        claim neighbor_cell(neighbor: opened.neighbors[row], column: column) called
+
         neighbor_cell(app.inventory, opened.neighbors[row], column, most_pairs)
       },
     )
@@ -109,6 +115,10 @@ fn bar(count: Size, most: Size) -> Text {
 }
 
 fn pairs_panel(app: App, sound: SoundId, neighbor: Neighbor) {
+  // The list has an item for the differences, and one for every pair.
+  claim before ui.scroll_list(count: count) { count == 1 + neighbor.pairs.size }
+  claim ui.scroll_list called
+
   first = app.inventory.spelling(sound)
   second = app.inventory.spelling(neighbor.sound)
   count = neighbor.pairs.size
@@ -117,6 +127,14 @@ fn pairs_panel(app: App, sound: SoundId, neighbor: Neighbor) {
     // Each contrast's list has its own name, so that it starts at the top. Its first item has the
     // differences in full, since the neighbor's row may be cut short.
     ui.scroll_list("pairs {sound} {neighbor.sound}", 1 + count, item => {
+      claim if item > 0 {
+        pair_row(pair: neighbor.pairs[item - 1]) called
+      } else {
+        any ui.text(line) returned _ {
+          line == second + " differs by " + differences_text(app.inventory, neighbor)
+        }
+      }
+
       if item > 0 { return pair_row(app, neighbor.pairs[item - 1]) }
       ui.text("{second} differs by {differences_text(app.inventory, neighbor)}")
       if count == 0 {

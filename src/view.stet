@@ -55,10 +55,16 @@ fn features_width(inventory: Inventory) -> Size {
 }
 
 fn features_panel(edit app: App, width: Size) {
+  // The list has every feature, and the cursor goes wherever the list puts it.
+  claim before ui.list(count: count) { count == (old app).inventory.features.size }
+  claim ui.list returned app.feature_cursor
+
   ui.panel("Features", width: :fixed(width), height: :fill, padding: (1, 0), () => {
     count = app.inventory.features.size
     shown = app.shown()
     app.feature_cursor = ui.list("features", count, app.feature_cursor, feature => {
+      claim feature_row(feature: feature) called
+
       feature_row(app, feature, shown)
     })
 
@@ -91,6 +97,10 @@ fn sounds_panel(edit app: App, width: Size) {
   claim before App.toggle_mark(state, sound) { state.sound_at_cursor() == sound }
   claim before App.open(state, sound) { state.sound_at_cursor() == sound }
 
+  // The grid has a place for each of them, and the cursor goes wherever the grid puts it.
+  claim before ui.grid(count: count) { count == (old app).shown().size }
+  claim ui.grid returned app.sound_cursor
+
   shown = app.shown()
   title = "Sounds: {shown.size} of {app.inventory.sounds.size}"
   ui.panel(title, width: :fill, height: :fill, padding: (1, 0), () => {
@@ -102,8 +112,11 @@ fn sounds_panel(edit app: App, width: Size) {
 
     ui.separator()
     across = tiles_across(app.inventory, width)
-    app.sound_cursor =
-      ui.grid("sounds", shown.size, app.sound_cursor, across, at => { sound_tile(app, shown[at]) })
+    app.sound_cursor = ui.grid("sounds", shown.size, app.sound_cursor, across, at => {
+      claim sound_tile(sound: shown[at]) called
+
+      sound_tile(app, shown[at])
+    })
 
     if app.sound_at_cursor() is some(sound) {
       features = app.inventory.feature_names(sound).join(" ")
