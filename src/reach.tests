@@ -139,12 +139,13 @@ test "it reaches them however the sounds fall into rows" (count: SoundCount, siz
 
 test "it reaches each of 100 features, and each sound that's left once they're all chosen" {
   (features, spellings) = (numbered("feature", 100), numbered("s", 100))
-  lacking_all = features.map(name => "-{name}").join(" ")
-  var screen = Screen(spellings.map(spelling => "{spelling} {lacking_all}").join("\n"))
+  sign = each("+", "-")
+  terms = features.map(name => "{sign}{name}").join(" ")
+  var screen = Screen(spellings.map(spelling => "{spelling} {terms}").join("\n"))
   expect screen.walk(down) == features
 
-  screen.press(home + "-{down}".repeat(100) + "\t")
-  expect read_panel(screen.frame, "Sounds:")[1].starts_with("[-feature1 -feature2 ")
+  screen.press(home + "{sign}{down}".repeat(100) + "\t")
+  expect read_panel(screen.frame, "Sounds:")[1].starts_with("[{sign}feature1 {sign}feature2 ")
   expect screen.walk(right) == spellings
 }
 

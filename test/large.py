@@ -103,6 +103,19 @@ def a_search_that_would_take_hours():
         program.quit()
 
 
+def the_ends_of_long_lists():
+    end = "\x1b[F"
+    sounds = [f"s{n} plain" for n in range(3000)]
+    sounds.append("far plain " + " ".join(f"f{n}" for n in range(3000)))
+    with Program(sounds, ["s0 near", "far away"]) as program:
+        program.expect("", "Sounds: 3001 of 3001")
+        program.expect("\t" + end, "far: plain f0 f1")
+        program.expect("\x1b[H\r" + end, "far differs by [+f0 +f1")
+        program.expect("\t" + end, "+f2999]")
+        program.quit()
+
+
 random.seed(1)
 many_words()
 a_search_that_would_take_hours()
+the_ends_of_long_lists()
