@@ -21,8 +21,8 @@ Try this: press Tab, then Space to mark p, then Right and Space to mark b. The d
 | An opened sound | Up and Down, Enter, Esc | See a neighbor's differences and pairs, open that neighbor, go back |
 
 The number beside a feature is how many of the sounds shown have it. ● is a marked sound, and ○ is
-an extra. A neighbor's row may be cut short, so the panel below it has the selected neighbor's
-differences in full, above its pairs. Press Tab to scroll that panel with the arrows.
+an extra. A neighbor's row may be cut short, so the bottom panel has the selected neighbor's
+differences in full, above its pairs. Press Tab, and then the arrows scroll that panel.
 
 ## Files
 Both are UTF-8, with one entry on each line. `#` begins a comment at the start of a line or after
@@ -82,14 +82,18 @@ Stet's own libraries.
   exactly one position, where they have the two sounds in question. No such pair is missing, and
   none is there twice.
 
-**The screen.** These proofs stop where text is handed to the terminal library, which cuts off a row
-that's too long, such as a far neighbor's differences, and ends it with "…".
+**The screen.** These proofs stop where text is handed to the terminal library, which lays it out,
+scrolls it and cuts off a row that's too long.
 - A notation such as `[+labial -voiced]` has just the features that it was written from.
 - The Description panel is given the current description, its true number of features, the marked
   sounds and every extra. It says "Exact" only if there are no extras, and "the fewest possible"
   only of a shortest description.
 - The Sounds panel draws only sounds that fit the chosen features, each with its right ● or ○.
 - The distance, the number of pairs and the differences in a neighbor's row are that neighbor's.
+- However long they are, the lists are given a place for every feature, every sound that fits the
+  chosen features, every neighbor and every pair, and each place is asked to draw its own item. The
+  first item of a neighbor's bottom panel has all of its differences. That the keys then bring each
+  of these into view is only tested.
 
 ## What's checked as it runs
 - That the search finds a first description. It would panic otherwise.
@@ -97,17 +101,20 @@ that's too long, such as a far neighbor's differences, and ends it with "…".
   proved never to panic, but a panic while a key is handled only undoes that key.
 
 ## What's only tested
-- Cutting a file into lines, comments and words, ignoring invisible characters, and treating an
-  accent the same however it was typed. This is compared with a plain scan, and with drawn files in
-  many layouts.
+- Cutting a file into lines, comments and words, and so which `#` begins a comment, and that commas
+  and semicolons separate features. Also ignoring invisible characters, and treating an accent the
+  same however it was typed. This is compared with a plain scan, and with drawn files in many
+  layouts.
 - The order of features and meanings, that words which sound alike keep the first spelling, and the
   wording of mistakes.
 - Opening the files, passing on what they held, exit codes, and putting the terminal back.
-- Which key does what, and the rest of the screen: that no sound, neighbor or pair is left off it,
-  the counts, the summary, the words of a pair and the letters picked out. After each step of a
-  drawn session, the panels are compared with a slow model of the rules (src/screen.tests). That
-  uses up to 6 sounds, 4 features and 10 words, on a screen where they all fit. Clicks and other
-  screen sizes are tried mainly for crashes.
+- Which key does what, and the rest of the screen: that the bottom panel follows the selected
+  neighbor, the counts, the summary, the words of a pair and the letters picked out. After each step
+  of a drawn session, the panels are compared with a slow model of the rules (src/screen.tests).
+  That uses up to 6 sounds, 4 features and 10 words, on a screen where they all fit.
+- That the keys reach every feature, sound, neighbor, difference and pair on an 80 by 24 screen
+  (src/reach.tests). That walks through 100 features, 100 sounds, 99 neighbors, 1,000 differences
+  and 75 pairs. Clicks and other screen sizes are tried mainly for crashes.
 - That the background search delivers its result, even if the marks change while it runs.
 - Speed. With 149 sounds and some 150,000 words, loading and opening a sound each take a second or
   two at most. Finding the shortest description is a hard problem in general. It's immediate for
