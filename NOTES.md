@@ -1,9 +1,8 @@
 # Notes
 
 ## Open questions about the spec
-- **Should the pairs panel's sentence change too?** With only `papa` and `baba`, it says "No two
-  words differ only by p and b." They differ in two positions, so they aren't a pair, but the
-  sentence could be read as false. Taken as no, since it's about one position, as the summary's is.
+- **Should a sound spelled `∅` be told apart from a word with no sounds left?** A word of just that
+  sound is written `∅` too, since it needs no dot. Taken as no. The two are never grouped.
 
 ## Rules that must always hold
 1. The features that I choose show me exactly the sounds that fit all of them.
@@ -17,12 +16,21 @@
 8. A semicolon or a `#` is read by the rules under Files in README.md, or its line is refused. Only
    a comment is ever skipped.
 9. I can reach every sound, neighbor, difference and pair on an 80 by 24 screen.
+10. A change alters every place that it describes and no other, and only ever gives sounds that I
+    have.
+11. Words are shown as sounding alike exactly when they end up with the same sounds.
+12. I can reach every change, sound, word and group on the Changes screen, and read each in full, on
+    an 80 by 24 screen.
+13. A new word is written so that my word list would read it as just its sounds, with no dot that it
+    could do without.
+14. The other screens show the language as loaded, with my marks and choices, whatever changes I try.
 
 ## Other rules
 - Lacking a feature counts as a feature: `-voiced` can be chosen, can appear in a description, and
   counts as one feature there. A sound lacks every feature that its line doesn't give it. There is
   no third, "unspecified" value.
 - A pair is one sound in place of another, never a sound added. So `pa` and `pan` aren't a pair.
+- With no pairs for p and b, their panel says "No two words differ only by one p in place of b."
 - `sh` is one sound, even when `s` and `h` are sounds too, unless it's written `s.h`.
 - A letter such as á needs a sound of its own. A bare tone mark works as a sound only on a letter
   that Unicode has no joined form for, as in `ɛ́`.
@@ -44,4 +52,17 @@
 - A mistake in a file, such as a repeated sound or a word with an unknown letter, stops the program
   with exit code 1 before the screen opens. Every bad line of that file is listed. A file with no
   sounds is refused too.
+- `q` never quits from the Changes screen, whichever panel has the focus.
+- `s` starts the line afresh each time, from the description that's on the screen then, even if the
+  search for a shorter one hasn't finished. Taking a change back replaces what's in the line.
+- Between a change's brackets, commas and semicolons separate features, as among the sounds. `[]`
+  selects every sound. A feature that's given twice with one sign counts once.
+- A bare `0` is refused in BEFORE and AFTER. A sound spelled `>`, `/` or `_`, or whose spelling
+  begins with `[`, needs its dot, as `0` does.
+- A feature's name may end in a dot or in `]`. In a change, `[+approx.` is a spelling only if there's
+  such a sound, and the `]` of `+tone[1]` closes the brackets unless only `tone[1]` is a feature.
+- A word that one change alters and another puts back hasn't changed.
+- Words with no sounds left sound alike. Such a word has one place for an insertion, at both edges.
+- Groups are in the order of their first words, and a group's words are in the word list's order.
+- Where a dot could go in several places, it goes as late as it can.
 - Nothing is saved, and the files are never changed.
