@@ -223,7 +223,7 @@ fn Trial.check_pairs(self, opened: Int, other: Int) {
   expect lines[0] == "{first} ~ {second}: {pairs.size.with_noun("word pair")}"
   expect lines[1] == "{second} differs by {written(@language.differences(opened, other))}"
   if pairs.is_empty() {
-    expect lines[2..] == ["No two words differ only by {first} and {second}."]
+    expect lines[2..] == ["No two words differ only by one {first} in place of {second}."]
   } else {
     expect lines[2..].sorted() == pairs.sorted()
   }

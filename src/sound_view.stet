@@ -138,7 +138,7 @@ fn pairs_panel(app: App, sound: SoundId, neighbor: Neighbor) {
       if item > 0 { return pair_row(app, neighbor.pairs[item - 1]) }
       ui.text("{second} differs by {differences_text(app.inventory, neighbor)}")
       if count == 0 {
-        ui.text("No two words differ only by {first} and {second}.", muted)
+        ui.text("No two words differ only by one {first} in place of {second}.", muted)
       }
     })
   })

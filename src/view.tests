@@ -146,8 +146,13 @@ test "opening a sound lists its neighbors, and its pairs with the nearest" {
 }
 
 test "the pairs follow the selected neighbor" {
-  expect screen_after(["\t\r", down]).contains("No two words differ only by p and t.")
+  expect screen_after(["\t\r", down]).contains("No two words differ only by one p in place of t.")
   expect screen_after(["\t\r", down, down, down]).contains("│ pata leaf ~ mata eye │")
+}
+
+test "words that differ twice aren't a pair, and the panel's sentence is true of them" {
+  screen = screen_after(["\t\r"], app_of(example_sounds, "papa\nbaba"))
+  expect screen.contains("│ No two words differ only by one p in place of b. │")
 }
 
 test "a # in a meaning is plain text, unless a space comes before it" {
