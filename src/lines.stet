@@ -18,7 +18,7 @@ const other_line_ends = ["\r\n", "\r", "\u{b}", "\u{c}", "\u{85}", "\u{2028}", "
 
 // Returns the text with LF for every line end, no invisible characters such as byte-order marks,
 // and each accented letter in one form, however it was typed.
-fn normalized(text: Str) -> Text {
+pub fn normalized(text: Str) -> Text {
   visible = unicode.split_where(text, char => unicode.is_default_ignorable(char)).join("")
   var normal = unicode.nfc(visible)
   for line_end in other_line_ends { normal = normal.replace(line_end, "\n") }

@@ -7,7 +7,7 @@ import ./inventory { FeatureId, Inventory, Sound }
 import ./lines { BadLine, Entry, Mistake, Mistakes }
 
 // A feature as a line states it, such as voiced, +voiced or -voiced.
-data Statement { name: Text, is_present: Bool }
+pub data Statement { name: Text, is_present: Bool }
 
 spec fn is_written_as(said: Statement, word: [u8]) -> Bool {
   name = said.name
@@ -145,7 +145,7 @@ fn parse_sound(entry: Entry, is_repeat: Bool, edit feature_ids: Map<Text, Featur
   Sound { spelling, features: parse_features(feature_words(entry.rest), edit feature_ids) }
 }
 
-fn feature_words(text: Str) -> List<Text> {
+pub fn feature_words(text: Str) -> List<Text> {
   unicode.words(text.replace(",", " ").replace(";", " ")).map(word => copy word)
 }
 
@@ -186,7 +186,7 @@ fn parse_features(words: [Text], edit feature_ids: Map<Text, FeatureId>) -> List
 }
 
 // Returns none unless this is a name of one word and no #, with at most one sign before it.
-fn statement(word: Str) -> Statement? {
+pub fn statement(word: Str) -> Statement? {
   claim every said: Statement { (result == said) == is_written_as(said, word) }
 
   sign = sign_of(word)
