@@ -1,11 +1,16 @@
 // The state of the interface, and what the user can do to it. This knows nothing about the screen.
+import ./change { Change }
+import ./change_line
 import ./contrasts { Neighbor }
 import ./description { Description }
+import ./effects { Effects }
 import ./inventory { Choice, FeatureId, Inventory, SoundId, are_feature_names }
 import ./lexicon { Lexicon }
 import ./shortener { SharedDraft }
 
 pub data OpenSound { sound: SoundId, neighbors: Frozen<List<Neighbor>> }
+
+pub data TypedChange { line: Text, change: Change }
 
 // The state is copied for each key, so the large parts are Frozen.
 pub type App {
@@ -15,6 +20,14 @@ pub type App {
   // The marks are kept in their description, so the two can't disagree.
   pub readonly description: Description? = none,
   pub readonly opened: OpenSound? = none,
+  pub readonly changes: List<TypedChange> = [],
+  // This is none unless the Changes screen is open.
+  pub readonly effects: Frozen<Effects>? = none,
+  // The change that's being typed, and why it was last refused.
+  pub line: Text = "",
+  pub readonly refusal: Text? = none,
+  // The panel that gets the focus back when the Changes screen closes.
+  pub main_focus: Text = "features",
   pub feature_cursor: FeatureId = 0,
   // A position in `shown()`.
   pub sound_cursor: Size = 0,
@@ -197,3 +210,37 @@ pub fn App.open(edit self, sound: SoundId) {
 }
 
 pub fn App.close(edit self) { @opened = none }
+
+pub fn App.open_changes(edit self) {
+  start = if @description is some(current) {
+    "{@inventory.notation(current.choices)} > "
+  } else {
+    ""
+  }
+
+  @start_line(start)
+}
+
+// Adds the change that's in the line, or else says what's wrong with it.
+pub fn App.add_change(edit self) {
+  typed = change_line.parse(@line, @inventory) catch bad {
+    @refusal = bad.message
+    return
+  }
+
+  @changes.push(TypedChange { line: @line, change: typed })
+  @start_line("")
+}
+
+// Moves the last change from the list into the line.
+pub fn App.take_back_change(edit self) {
+  if @changes.pop() is some(last) { @start_line(last.line) }
+}
+
+// Shows what the changes do now, with this text in the line.
+fn App.start_line(edit self, text: Str) {
+  @effects = Frozen.of(effects.find(@inventory, @lexicon, @changes.map(typed => typed.change)))
+  (@line, @refusal) = (text, none)
+}
+
+pub fn App.close_changes(edit self) { @effects = none }

@@ -16,9 +16,8 @@ pub data Context {
 
 pub data Change { action: Action, context: Context = Context {} }
 
-// What a change does to one sound, in a place that fits.
+// What a change does to a sound that it selects, in a place that fits.
 pub type Fate =
-  | not_selected
   | deleted
   | becomes(SoundId)
   // In each of these cases the sound stays.
@@ -33,15 +32,15 @@ fn Item.selects(self, inventory: Inventory, sound: SoundId) -> Bool {
   }
 }
 
-// Returns the fate of each of the language's sounds.
-pub fn Action.fates(self, inventory: Inventory) -> List<Fate> {
+// Returns the fate of each of the language's sounds, or none if TARGET doesn't select it.
+pub fn Action.fates(self, inventory: Inventory) -> List<Fate?> {
   List.filled_by(inventory.sounds.size, sound => @fate(inventory, sound))
 }
 
-fn Action.fate(self, inventory: Inventory, sound: SoundId) -> Fate {
+fn Action.fate(self, inventory: Inventory, sound: SoundId) -> Fate? {
   match self {
-    :insert(_) => :not_selected
-    :delete(target) | :replace(target, _) if not target.selects(inventory, sound) => :not_selected
+    :insert(_) => none
+    :delete(target) | :replace(target, _) if not target.selects(inventory, sound) => none
     :delete(_) => :deleted
     :replace(_, item) if item.selects(inventory, sound) => :fits_already
     :replace(_, :sound(other)) => :becomes(other)
@@ -90,12 +89,12 @@ fn Context.insert(self, inventory: Inventory, word: [SoundId], sound: SoundId) -
   changed
 }
 
-fn Context.alter(self, inventory: Inventory, word: [SoundId], fates: [Fate]) -> List<SoundId> {
+fn Context.alter(self, inventory: Inventory, word: [SoundId], fates: [Fate?]) -> List<SoundId> {
   var changed = List<SoundId>()
   for at, sound in word {
     match fates[sound] {
-      :deleted if @fits(inventory, word, at, at + 1) => {}
-      :becomes(other) if @fits(inventory, word, at, at + 1) => changed.push(other)
+      some(:deleted) if @fits(inventory, word, at, at + 1) => {}
+      some(:becomes(other)) if @fits(inventory, word, at, at + 1) => changed.push(other)
       else => changed.push(sound)
     }
   }

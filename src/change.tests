@@ -41,7 +41,7 @@ test "each place is judged on the word as it stood" {
   expect after("a > 0 / # _", "a a p") == "a p"
 }
 
-fn fates_of(sounds: Str, line: Str) -> List<Fate> {
+fn fates_of(sounds: Str, line: Str) -> List<Fate?> {
   language = sound_file.parse(sounds)
   change_line.parse(line, language).action.fates(language)
 }
@@ -49,7 +49,7 @@ fn fates_of(sounds: Str, line: Str) -> List<Fate> {
 test "a sound becomes the only one with exactly the new features, or else stays" {
   sounds = "p stop\nb stop voiced\nbh stop voiced\n0 vowel"
   expect fates_of(sounds, "[+stop] > [+voiced]")
-    == [:several([1, 2]), :fits_already, :fits_already, :not_selected]
+    == [:several([1, 2]), :fits_already, :fits_already, none]
   expect fates_of(sounds, "[] > [-voiced]")
     == [:fits_already, :becomes(0), :becomes(0), :fits_already]
   expect fates_of(sounds, "[] > [+stop]")[3] == :no_match
@@ -57,6 +57,6 @@ test "a sound becomes the only one with exactly the new features, or else stays"
 }
 
 test "a spelling selects just its own sound, even if another has the same features" {
-  expect fates_of("b voiced\nbh voiced", "b > bh") == [:becomes(1), :not_selected]
-  expect fates_of("b voiced\nbh voiced", "bh > 0") == [:not_selected, :deleted]
+  expect fates_of("b voiced\nbh voiced", "b > bh") == [:becomes(1), none]
+  expect fates_of("b voiced\nbh voiced", "bh > 0") == [none, :deleted]
 }

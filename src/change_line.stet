@@ -112,7 +112,7 @@ fn item_of(part: Str, role: Str, inventory: Inventory) -> Item {
 
   spelling = if part == "." { part } else { part.trim_suffix(".") }
   :sound(find_sound(spelling, inventory) else fail BadLine {
-    message: "there's no sound {spelling} (each item is one sound, with spaces around it)",
+    message: "there's no sound {spelling} (an item is one sound, set off by spaces)",
   })
 }
 

@@ -36,7 +36,7 @@ fn outcomes(inventory: Inventory, loaded: [List<SoundId>], changes: [Change]) ->
 fn selected_by(inventory: Inventory, last: Change) -> List<(SoundId, Fate)> {
   var selected = List<(SoundId, Fate)>()
   for sound, fate in last.action.fates(inventory) {
-    if fate is not :not_selected { selected.push((sound, fate)) }
+    if fate is some(found) { selected.push((sound, found)) }
   }
 
   selected

@@ -3,6 +3,7 @@ import unicode
 import extra/term_ui as ui
 import extra/tui { Run, Style }
 import ./app { App }
+import ./change_view
 import ./description { Description }
 import ./inventory { Choice, FeatureId, Inventory, SoundId, are_feature_names, reads_as }
 import ./sound_view
@@ -14,13 +15,16 @@ const why_extras = "They fit everything that the marked sounds share."
 
 // This runs again after every key, so change the state only inside a handler.
 pub fn show(edit app: App) {
-  if copy app.opened is some(opened) {
+  if copy app.effects is some(effects) {
+    change_view.show(edit app, effects)
+  } else if copy app.opened is some(opened) {
     sound_view.show(edit app, opened)
   } else {
     overview(edit app)
   }
 
-  if ui.is_pressed(:char('q'), help: "quit") { ui.quit() }
+  // On the Changes screen q is a letter, and shouldn't lose her list if the line lacks the focus.
+  if app.effects is none and ui.is_pressed(:char('q'), help: "quit") { ui.quit() }
 
   // The library handles Tab, and leaves it out of the help.
   ui.row(gap: 2, () => {
@@ -47,6 +51,16 @@ fn overview(edit app: App) {
 
   if ui.is_pressed(:char('a'), help: "mark all") { app.mark_shown() }
   if not app.chosen.is_empty() and ui.is_pressed(:char('c'), help: "clear") { app.clear_choices() }
+
+  // With marks the help has no room for this key, so the Description panel's title names it.
+  if ui.is_pressed(:char('s'), help: if app.description is none { "changes" } else { "" }) {
+    for name in ["features", "sounds", "description"] {
+      if ui.has_focus(name) { app.main_focus = name }
+    }
+
+    app.open_changes()
+    ui.focus("line")
+  }
 }
 
 // Leaves room for the border, a sign and a count around the longest name.
@@ -166,7 +180,13 @@ fn description_panel(app: App) {
 
   claim app.description is none or description_text called
 
-  ui.panel("Description", height: :percent(40), padding: (1, 0), () => {
+  title = if app.description is none {
+    "Description"
+  } else {
+    "Description (s changes these sounds)"
+  }
+
+  ui.panel(title, height: :percent(40), padding: (1, 0), () => {
     if app.description is some(current) {
       ui.scroll("description", () => description_text(app.inventory, current))
     } else {

@@ -1,0 +1,87 @@
+// The Changes screen: a line to type a change in, the list of changes, and what they do.
+import extra/term_ui as ui
+import extra/tui { Style }
+import ./app { App }
+import ./change { Change, Fate }
+import ./effects { Effects }
+import ./inventory { Inventory, SoundId }
+
+const muted = Style { dim: true }
+const stuck_style = Style { color: :yellow }
+
+pub fn show(edit app: App, effects: Effects) {
+  line_panel(edit app)
+
+  // The lists forget how they were scrolled whenever a change is added or taken back.
+  ui.component("{app.changes.size}", () => {
+    ui.row(height: :fill, () => {
+      changes_panel(app)
+      sounds_panel(app, effects)
+    })
+  })
+
+  if ui.is_pressed(:char('r'), mods: :ctrl, help: "take back the last change") {
+    app.take_back_change()
+    ui.focus("line")
+  }
+
+  if ui.is_pressed(:escape, help: "back") {
+    app.close_changes()
+    ui.focus(app.main_focus)
+  }
+}
+
+fn line_panel(edit app: App) {
+  ui.panel("New change", height: :at_most(7), padding: (1, 0), () => {
+    if ui.text_input("line", edit app.line) { app.add_change() }
+    if app.refusal is some(reason) {
+      ui.text("Not added: {reason}", Style { color: :red })
+    } else {
+      ui.label("Type TARGET > RESULT, or TARGET > RESULT / BEFORE _ AFTER, and press Enter.", muted)
+    }
+  })
+}
+
+fn changes_panel(app: App) {
+  count = app.changes.size
+  ui.panel("Changes: {count}", width: :fill, padding: (1, 0), () => {
+    ui.scroll_list("changes", count, follows_end: true, at => {
+      ui.text("{at + 1}. {app.changes[at].line}")
+    })
+  })
+}
+
+fn sounds_panel(app: App, effects: Effects) {
+  ui.panel("Sounds in the last change", width: :fill, padding: (1, 0), () => {
+    if effects.selected.is_empty() {
+      ui.text(why_no_sounds(app.inventory, app.changes.last()?.change), muted)
+    } else {
+      ui.scroll_list("selected", effects.selected.size, at => {
+        (sound, fate) = effects.selected[at]
+        style = if fate is :no_match | :several(_) { stuck_style } else { Style {} }
+        ui.text(fate_text(app.inventory, sound, fate), style)
+      })
+    }
+  })
+}
+
+fn why_no_sounds(inventory: Inventory, last: Change?) -> Text {
+  match last?.action {
+    none => "There are no changes yet."
+    some(:insert(sound)) => "{inventory.spelling(sound)} is inserted."
+    some(:delete(_) | :replace(_, _)) => "TARGET selects no sound."
+  }
+}
+
+fn fate_text(inventory: Inventory, sound: SoundId, fate: Fate) -> Text {
+  spelling = inventory.spelling(sound)
+  match fate {
+    :deleted => "{spelling} is deleted"
+    :becomes(other) => "{spelling} → {inventory.spelling(other)}"
+    :fits_already => "{spelling} stays: it fits already"
+    :no_match => "{spelling} stays: no sound matches"
+    :several(candidates) => {
+      "{spelling} stays: its candidates are {candidates.map(other => inventory.spelling(other)).join(", ")}"
+    }
+  }
+}
