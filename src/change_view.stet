@@ -1,12 +1,15 @@
 // The Changes screen: a line to type a change in, the list of changes, and what they do.
 import extra/term_ui as ui
-import extra/tui { Style }
+import extra/tui { Run, Style }
 import ./app { App }
 import ./change { Change, Fate }
-import ./effects { Effects }
+import ./effects { Effects, Outcome }
 import ./inventory { Inventory, SoundId }
+import ./lexicon { Word }
+import ./word_file
 
 const muted = Style { dim: true }
+const new_style = Style { bold: true }
 const stuck_style = Style { color: :yellow }
 
 pub fn show(edit app: App, effects: Effects) {
@@ -14,9 +17,14 @@ pub fn show(edit app: App, effects: Effects) {
 
   // The lists forget how they were scrolled whenever a change is added or taken back.
   ui.component("{app.changes.size}", () => {
-    ui.row(height: :fill, () => {
+    ui.row(height: :weighted(2), () => {
       changes_panel(app)
       sounds_panel(app, effects)
+    })
+
+    ui.row(height: :weighted(3), () => {
+      words_panel(app, effects)
+      groups_panel(app, effects)
     })
   })
 
@@ -83,5 +91,53 @@ fn fate_text(inventory: Inventory, sound: SoundId, fate: Fate) -> Text {
     :several(candidates) => {
       "{spelling} stays: its candidates are {candidates.map(other => inventory.spelling(other)).join(", ")}"
     }
+  }
+}
+
+fn words_panel(app: App, effects: Effects) {
+  count = effects.changed.size
+  title = "Words changed: {count} of {app.lexicon.words.size}"
+  ui.panel(title, width: :fill, padding: (1, 0), () => {
+    if app.lexicon.words.is_empty() { ui.text("No words are loaded.", muted) }
+    ui.scroll_list("words", count, at => word_row(app, effects.changed[at]))
+  })
+}
+
+fn word_row(app: App, outcome: Outcome) {
+  word = app.lexicon.words[outcome.before]
+  ui.styled_text([
+    Run { text: "{word.spelling} → " },
+    Run { text: new_spelling(app.inventory, outcome), style: new_style },
+    meanings_run(word),
+  ])
+}
+
+// Each word is an item of its own, so that a huge group is only laid out as far as it's in view.
+fn groups_panel(app: App, effects: Effects) {
+  ui.panel("Groups that sound alike: {effects.group_count}", width: :fill, padding: (1, 0), () => {
+    ui.scroll_list("groups", effects.alike.size, at => {
+      member_row(app, effects.alike[at], effects.starts_group(at))
+    })
+  })
+}
+
+// A group's first word has the way that they all sound now above it.
+fn member_row(app: App, outcome: Outcome, is_first: Bool) {
+  if is_first { ui.text(new_spelling(app.inventory, outcome), new_style) }
+  word = app.lexicon.words[outcome.before]
+  ui.row(() => {
+    ui.label("← ", muted, width: :fixed(2))
+    ui.styled_text([Run { text: word.spelling }, meanings_run(word)], width: :fill)
+  })
+}
+
+fn new_spelling(inventory: Inventory, outcome: Outcome) -> Text {
+  if outcome.after.is_empty() { "∅" } else { word_file.write(outcome.after, inventory) }
+}
+
+fn meanings_run(word: Word) -> Run {
+  Run {
+    text: if word.meanings.is_empty() { "" } else { "  {word.meanings.join("; ")}" },
+    style: muted,
   }
 }

@@ -6,6 +6,7 @@ import ./view
 import ./word_file
 
 const escape = "\x1b"
+const right = "\x1b[C"
 const take_back = "\x12"
 
 const example_sounds: Str = embed "../example/sounds.txt"
@@ -30,6 +31,14 @@ fn Screen.press(edit self, keys: Str) {
 fn Screen.panel(self, title: Str) -> List<Text> { read_panel(@frame, title) }
 
 fn Screen.sounds(self) -> List<Text> { @panel("Sounds in the last change")[1..] }
+
+// Each of these begins with the count from the panel's title.
+fn Screen.words(self) -> List<Text> { @counted("Words changed: ") }
+fn Screen.groups(self) -> List<Text> { @counted("Groups that sound alike: ") }
+
+fn Screen.counted(self, title: Str) -> List<Text> {
+  @panel(title).map(line => copy line.trim_prefix(title))
+}
 
 // Says that the line holds just this, and that it's drawn.
 fn Screen.has_line(self, line: Str) -> Bool {
@@ -88,8 +97,89 @@ test "q doesn't quit from any panel of the Changes screen, but does after Esc" {
 
 test "it says what the last change does to sounds, with no word list" {
   expect Screen("s[+labial +stop] > 0\r", "").sounds() == ["p is deleted", "b is deleted"]
+  expect Screen("sp > b\r", "").words() == ["0 of 0", "No words are loaded."]
   expect Screen("s0 > e\r", "").sounds() == ["e is inserted."]
   expect Screen("s[+stop +vowel] > e\r", "").sounds() == ["TARGET selects no sound."]
+}
+
+test "case 1: stops are voiced between vowels" {
+  screen = Screen("s[+stop -voiced] > [+voiced] / [+vowel] _ [+vowel]\r")
+  expect screen.sounds() == ["p → b", "t → d", "k → g", "ch stays: no sound matches"]
+  expect screen.words().join("|")
+    == "4 of 66|ata → ada father|aka → aga red|mika → miga crumb|lupo → lubo wolf"
+  expect screen.groups().join("|")
+    == "3|ada|← ata father|← ada hand|aga|← aka red|← aga to climb|"
+      + "lubo|← lupo wolf|← lubo round"
+}
+
+test "case 2: the line starts from the marks, and the other screens stay as they were" {
+  var screen = Screen("\t {right} ")
+  main_screen = screen.frame.text()
+  screen.press("s")
+  expect screen.has_line("[+labial +stop] > ")
+  screen.press("[-stop +fricative]\r")
+  expect screen.sounds() == ["p → f", "b → v"]
+  expect screen.words()[..2] == ["12 of 66", "pala → fala leaf"]
+  expect screen.groups() == ["1", "vala", "← bala child", "← vala to speak"]
+  screen.press("\t\t\t\x1b[F")
+  expect screen.words().last() == "lubo → luvo round"
+
+  screen.press(escape)
+  expect screen.frame.text() == main_screen and main_screen.contains("● Marked: p b")
+  screen.press("\x1b[H\r")
+  expect screen.panel("p ~ b").has("pala leaf ~ bala child")
+}
+
+test "case 3: two changes, one taken back, and the other order" {
+  var screen = Screen("sk > ch / _ i\rch > sh\r")
+  expect screen.words().join("|") == "3 of 66|kim → shim seed|chim → shim bird|acha → asha to cut"
+  expect screen.groups().join("|")
+    == "2|shim|← kim seed|← chim bird|← shim to shine|asha|← asha fire|← acha to cut"
+
+  screen.press(take_back)
+  expect screen.has_line("ch > sh") and screen.words() == ["1 of 66", "kim → chim seed"]
+  expect screen.groups() == ["1", "chim", "← kim seed", "← chim bird"]
+
+  screen = Screen("sch > sh\rk > ch / _ i\r")
+  expect screen.words().has("kim → chim seed")
+  expect screen.groups().join("|")
+    == "2|shim|← chim bird|← shim to shine|asha|← asha fire|← acha to cut"
+}
+
+test "case 4: h is deleted" {
+  expect Screen("sh > 0\r").words() == ["2 of 66", "mis.ha → misa to forget", "hasu → asu smoke"]
+  screen = Screen("sh > 0\r", "paha\npaa\nh\nasha")
+  expect screen.words() == ["2 of 4", "paha → pa.a", "h → ∅"] and screen.groups() == ["0"]
+}
+
+test "case 5: dots keep sounds apart, and a change doesn't feed itself" {
+  screen = Screen("sa > 0 / [+consonant] _ [+consonant]\r", "sahu\nshu\nanaga\nanga")
+  expect screen.words() == ["2 of 4", "sahu → s.hu", "anaga → an.ga"] and screen.groups() == ["0"]
+  expect Screen("sa > e / e l _\r", "pelala").words() == ["1 of 1", "pelala → pelela"]
+}
+
+test "case 6: insertions" {
+  expect Screen("s0 > e / # _ s [+stop]\r", "stal\nshtal\nsala\nasta").words()
+    == ["1 of 4", "stal → estal"]
+  expect Screen("s0 > a\r", "pim").words() == ["1 of 1", "pim → apaiama"]
+}
+
+test "case 7: several candidates, and a sound that's spelled 0" {
+  sounds = "p stop\nb stop voiced\nbh stop voiced\n0 vowel"
+  screen = Screen("s[+stop] > [+voiced]\r", "p0\nbh0", sounds)
+  expect screen.sounds() == [
+    "p stays: its candidates are b, bh",
+    "b stays: it fits already",
+    "bh stays: it fits already",
+  ]
+  expect screen.words() == ["0 of 2"]
+  expect Screen("s0. > 0 / p _\r", "p0\nbh0", sounds).words() == ["1 of 2", "p0 → p"]
+}
+
+test "words that were one word are shown once, as first written, with all of their meanings" {
+  screen = Screen("sp > b\r", "p.a leaf\npa father\nba")
+  expect screen.words() == ["1 of 2", "p.a → ba leaf; father"]
+  expect screen.groups() == ["1", "ba", "← p.a leaf; father", "← ba"]
 }
 
 test "case 8: a bad change is refused, and stays in the line" {
