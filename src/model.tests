@@ -132,3 +132,137 @@ pub fn Language.neighbors(self, opened: Int) -> List<Int> {
     (terms(@differences(opened, sound)).size, -@pairs(opened, sound).size, sound)
   })
 }
+
+pub type Item = sound(DrawnSound) | features(Wishes)
+pub type Action = replace(Item, Item) | delete(Item) | insert(DrawnSound)
+type Items = List<Item> where it.size <= 2
+pub data Context { starts_word: Bool, before: Items, after: Items, ends_word: Bool }
+pub data Change { action: Action, context: Context? }
+
+fn Language.item_text(self, item: Item) -> Text {
+  match item {
+    :sound(drawn) => spelling(drawn % @sounds.size)
+    :features(wishes) => notation(wishes)
+  }
+}
+
+pub fn Language.typed(self, change: Change) -> Text {
+  action = match change.action {
+    :replace(target, result) => "{@item_text(target)} > {@item_text(result)}"
+    :delete(target) => "{@item_text(target)} > 0"
+    :insert(drawn) => "0 > {@item_text(:sound(drawn))}"
+  }
+
+  context = change.context else return action
+  before = context.before.map(item => "{@item_text(item)} ").join("")
+  after = context.after.map(item => " {@item_text(item)}").join("")
+  start = if context.starts_word { "# " } else { "" }
+  "{action} / {start}{before}_{after}{if context.ends_word { " #" } else { "" }}"
+}
+
+fn Language.sounds_of(self, item: Item) -> List<Int> {
+  match item {
+    :sound(drawn) => [drawn % @sounds.size]
+    :features(wishes) => @selected(wishes)
+  }
+}
+
+// Returns every sound that this one might become.
+fn Language.candidates(self, sound: Int, result: Item) -> List<Int> {
+  if @sounds_of(result).has(sound) { return [sound] }
+  :features(wishes) = result else return @sounds_of(result)
+  var wanted = copy @sounds[sound]
+  for feature, wish in wishes { wanted[feature] = wish else wanted[feature] }
+  @all_sounds().filter(other => @sounds[other] == wanted)
+}
+
+pub fn Language.sound_lines(self, change: Change) -> List<Text> {
+  lines: List<Text> = match change.action {
+    :insert(drawn) => ["{@item_text(:sound(drawn))} is inserted."]
+    :delete(target) => @sounds_of(target).map(sound => "{spelling(sound)} is deleted")
+    :replace(target, result) => @sounds_of(target).map(sound => {
+      found = @candidates(sound, result).map(other => spelling(other))
+      spelling(sound) + match found {
+        [] => " stays: no sound matches"
+        [only] if only == spelling(sound) => " stays: it fits already"
+        [only] => " → {only}"
+        else => " stays: its candidates are {found.join(", ")}"
+      }
+    })
+  }
+
+  if lines.is_empty() { ["TARGET selects no sound."] } else { lines }
+}
+
+// Both lists run outward from the place. The word's edge is -1.
+fn Language.side_fits(self, items: [Item], has_edge: Bool, sounds: [Int]) -> Bool {
+  var wanted = items.map(item => @sounds_of(item))
+  if has_edge { wanted.push([-1]) }
+  found = sounds + [-1]
+  every at, allowed in wanted { found.get(at) is some(sound) and allowed.has(sound) }
+}
+
+fn Language.place_fits(self, change: Change, left: [Int], right: [Int]) -> Bool {
+  context = change.context else return true
+  @side_fits(context.before.reversed(), context.starts_word, left.reversed())
+    and @side_fits(context.after, context.ends_word, right)
+}
+
+// Edits a copy from right to left, so that the positions still to come don't move.
+fn Language.after_change(self, change: Change, word: [Int]) -> List<Int> {
+  var edited = copy word
+  for at in reverse 0..word.size + 1 {
+    if change.action is :insert(drawn) {
+      if @place_fits(change, word[..at], word[at..]) { edited.insert(at, drawn % @sounds.size) }
+    } else if at < word.size and @place_fits(change, word[..at], word[at + 1..]) {
+      if change.action is :delete(target) and @sounds_of(target).has(word[at]) {
+        _ = edited.remove(at)
+      }
+
+      if change.action is :replace(target, result) and @sounds_of(target).has(word[at]) {
+        if @candidates(word[at], result) is [only] { edited[at] = only }
+      }
+    }
+  }
+
+  edited
+}
+
+fn Language.after_changes(self, changes: [Change], word: [Int]) -> List<Int> {
+  first = changes.first() else return copy word
+  @after_changes(changes[1..], @after_change(first, word))
+}
+
+// Only s before h, and a before a or aa, can be misread, and only if sh or aa is a sound.
+fn Language.new_spelling(self, word: [Int]) -> Text {
+  if word.is_empty() { return "∅" }
+  var written = ""
+  for at, sound in word {
+    meeting = (if at > 0 { spelling(word[at - 1]) } else { "" }) + "|" + spelling(sound)
+    if meeting == "s|h" and @sounds.size > 2 { written.add(".") }
+    if meeting is "a|a" | "a|aa" and @sounds.size > 4 { written.add(".") }
+    written.add(spelling(sound))
+  }
+
+  written
+}
+
+pub fn Language.word_lines(self, changes: [Change]) -> List<Text> {
+  @words()
+    .filter(word => @after_changes(changes, word) != word)
+    .map(word => entry(word).replace(" ", " → {@new_spelling(@after_changes(changes, word))} "))
+}
+
+// Returns each group as its new spelling, and then its words.
+pub fn Language.groups(self, changes: [Change]) -> List<Text> {
+  var groups = List<Text>()
+  for word in @words() {
+    ending = @after_changes(changes, word)
+    alike = @words().filter(other => @after_changes(changes, other) == ending)
+    if alike.size > 1 and alike[0] == word {
+      groups.push(@new_spelling(ending) + alike.map(other => " ← {entry(other)}").join(""))
+    }
+  }
+
+  groups
+}

@@ -4,22 +4,27 @@ import extra/term_ui as ui
 import extra/tui { Frame }
 import ./app { App }
 import ./description { Description }
-import ./model { Language, Wishes, feature_names, notation, spelling, terms }
+import ./model { Change, Language, Wishes, feature_names, notation, spelling, terms }
 import ./panels
 import ./shortener { Draft, SharedDraft }
 import ./sound_file
 import ./view
 import ./word_file
 
+const clear_line = "\x15"
 const down = "\x1b[B"
 const escape = "\x1b"
 const home = "\x1b[H"
 const right = "\x1b[C"
+const take_back = "\x12"
 
 with SharedDraft = Draft.new()
 
 type Feature = Int where 0 <= it < 4
 type Position = Int where 0 <= it < 6
+
+type Edit = add(Change) | take_back
+type Edits = List<Edit> where it.size <= 5
 
 type Step =
   | cycle(Feature)
@@ -34,6 +39,7 @@ type Step =
   | deliver_search
   | finish_search
   | open(Position, neighbor: Position)
+  | try_changes(Edits)
 
 type Steps = List<Step> where it.size <= 12
 
@@ -42,6 +48,7 @@ type Trial {
   language: Language,
   chosen: Wishes = [none; 4],
   marked: List<Int> = [],
+  changes: List<Change> = [],
   state: App,
   session: ui.Session,
   frame: Frame,
@@ -262,6 +269,54 @@ fn Trial.open(edit self, position: Position, neighbor: Position) {
   @press(escape)
 }
 
+// Lines are joined, since a long one wraps.
+fn Trial.check_panel(self, title: Str, rest_of_title: Str, lines: [Text]) {
+  expect @panel(title).join(" ") == ([title + rest_of_title] + lines).join(" ")
+}
+
+fn Trial.check_changes(self, line: Str) {
+  expect @panel("New change")[1..].join(" ").cut_text("Type TARGET").0.trim() == line
+  listed = List.filled_by(@changes.size, at => "{at + 1}. {@language.typed(@changes[at])}")
+  @check_panel("Changes: ", "{listed.size}", listed)
+
+  sounds = @changes.last().map(last => @language.sound_lines(last))
+  @check_panel("Sounds in the last change", "", sounds else ["There are no changes yet."])
+
+  (words, total) = (@language.word_lines(@changes), @language.words().size)
+  lines: List<Text> = if total == 0 { ["No words are loaded."] } else { words }
+  @check_panel("Words changed: ", "{words.size} of {total}", lines)
+
+  groups = @language.groups(@changes)
+  @check_panel("Groups that sound alike: ", "{groups.size}", groups)
+}
+
+fn Trial.take_back(edit self) {
+  last = @changes.pop() else return
+  @press(take_back)
+  @check_changes(@language.typed(last))
+}
+
+// Three insertions make long words, so the screen is widened, and a fourth change replaces the
+// last.
+fn Trial.try_changes(edit self, edits: [Edit]) {
+  start = if @marked.is_empty() { "" } else { "{notation(@described())} >" }
+  @session.resize((240, 50))
+  @press("s")
+  @check_changes(start)
+  for next in edits {
+    if next is :take_back or @changes.size == 3 { @take_back() }
+    :add(change) = next else continue
+    @session.send_keys(clear_line)
+    @session.send_event(:paste(@language.typed(change)))
+    @press("\r")
+    @changes.push(change)
+    @check_changes("")
+  }
+
+  @session.resize((80, 50))
+  @press(escape)
+}
+
 fn Trial.take_step(edit self, step: Step) {
   match step {
     :cycle(feature) => {
@@ -300,6 +355,7 @@ fn Trial.take_step(edit self, step: Step) {
     :deliver_search => @deliver_search()
     :finish_search => @finish_search()
     :open(position, neighbor) => @open(position, neighbor)
+    :try_changes(edits) => @try_changes(edits)
   }
 }
 
@@ -317,9 +373,16 @@ test "whatever she does, the screen agrees with the rules" (language: Language, 
   check_steps(language, steps)
 }
 
+test "whatever changes she tries, the screen agrees with the rules" (
+  language: Language,
+  edits: Edits,
+) {
+  check_steps(language, [:try_changes(edits), :open(0, 0)])
+}
+
 // Drawn word lists are seldom this dense in pairs.
-test "a language with many pairs agrees too" {
-  language = Language {
+fn dense_language() -> Language {
+  Language {
     sounds: [
       [false, false, false, false],
       [false, false, true, false],
@@ -330,8 +393,14 @@ test "a language with many pairs agrees too" {
     ],
     drawn_words: [[0, 1], [2, 1], [5, 1], [3, 3], [3, 4], [4, 3], [4, 4], [0, 3], [2, 3], [2]],
   }
+}
 
-  check_steps(language, [:mark(0, 3), :open(each(0..6), 1), :use_description, :open(0, 0)])
+test "a language with many pairs agrees too" {
+  check_steps(dense_language(), [:mark(0, 3), :open(each(0..6), 1), :use_description, :open(0, 0)])
+}
+
+test "so do changes to that language, which make many groups" (edits: Edits) {
+  check_steps(dense_language(), [:try_changes(edits)])
 }
 
 // Drawn languages seldom need more than two.
