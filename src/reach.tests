@@ -8,9 +8,11 @@ import ./sound_file
 import ./view
 import ./word_file
 
+const clear_line = "\x15"
 const down = "\x1b[B"
 const home = "\x1b[H"
 const right = "\x1b[C"
+const take_back = "\x12"
 
 const example_sounds: Str = embed "../example/sounds.txt"
 const example_words: Str = embed "../example/words.txt"
@@ -176,4 +178,88 @@ test "scrolling shows each of 75 pairs, from pala ~ bala to punu ~ bunu" {
 
 test "a pair that's taller than its panel doesn't hide the next" {
   check_pairs(["ala", "ima", "unu"], numbered("meaning", 40).join(" "))
+}
+
+// Tabs to a list on the Changes screen, and checks that scrolling shows just these items, in full.
+fn Screen.check_list(edit self, name: Str, title: Str, items: [Text]) {
+  for _ in 0..5 {
+    if @session.focused_name() != name { @press("\t") }
+  }
+
+  @press(home)
+  expect @scroll_through(title).join("").replace(" ", "") == items.join("").replace(" ", "")
+}
+
+// Returns a name with no repeats in it, which may be wider than the screen.
+fn long_name(letter: Str, id: Int, parts: NameParts) -> Text {
+  List.filled_by(parts, part => "{letter}{id}x{part}").join("")
+}
+
+// Each sound is a word. Only the last change alters any. It turns each consonant into the vowel
+// with its number, apart from the first, which has two candidates.
+fn check_changes_screen(count: Size, parts: NameParts, meaning: Str) {
+  consonants = List.filled_by(count, at => long_name("c", at, parts))
+  vowels = List.filled_by(count + 1, at => long_name("v", at, parts))
+  sounds = List.filled_by(count, at => "{consonants[at]} consonant f{at}")
+    + List.filled_by(count + 1, at => "{vowels[at]} f{at % count}")
+  words = (consonants + vowels).map(word => "{word} {meaning}")
+  var screen = Screen(sounds.join("\n"), words.join("\n"))
+
+  changes = vowels.map(vowel => "{vowel} > 0 / {vowel} _") + ["[+consonant] > [-consonant]"]
+  screen.press("s")
+  for line in changes {
+    screen.session.send_event(:paste(line))
+    screen.press("\r")
+  }
+
+  expect read_panel(screen.frame, "Changes").last() == "{changes.size}. [+consonant] > [-consonant]"
+  listed = List.filled_by(changes.size, at => "{at + 1}. {changes[at]}")
+  screen.check_list("changes", "Changes", listed)
+
+  var fates: List<Text> = ["{consonants[0]} stays: its candidates are {vowels[0]}, {vowels[count]}"]
+  var changed = List<Text>(), groups = List<Text>()
+  for at in 1..count {
+    fates.push("{consonants[at]} → {vowels[at]}")
+    changed.push("{consonants[at]} → {vowels[at]} {meaning}")
+    groups.push("{vowels[at]} ← {consonants[at]} {meaning} ← {vowels[at]} {meaning}")
+  }
+
+  screen.check_list("selected", "Sounds in", fates)
+  screen.check_list("words", "Words changed", changed)
+  screen.check_list("groups", "Groups", groups)
+}
+
+test "the keys reach each of 102 changes, 100 sounds, 99 changed words and 99 groups" {
+  check_changes_screen(100, 1, "a meaning")
+}
+
+test "each of those can be read in full, even if it's taller than its panel" {
+  check_changes_screen(3, 24, numbered("meaning", 60).join(" "))
+}
+
+type FewSounds = Int where 1 <= it <= 6
+type MeaningWords = Int where 0 <= it <= 12
+
+test "they can be read however they wrap" (count: FewSounds, parts: NameParts, size: MeaningWords) {
+  check_changes_screen(count, parts, numbered("meaning", size).join(" "))
+}
+
+test "so can each of 300 candidates, and each word of a group of 300" {
+  spellings = numbered("s", 300)
+  var screen = Screen("p stop\n{spellings.join("\n")}", spellings.join("\n"))
+  screen.press("sp > [-stop]\r")
+  screen.check_list("selected", "Sounds in", ["p stays: its candidates are {spellings.join(", ")}"])
+  screen.press("{take_back}{clear_line}[] > 0\r")
+  screen.check_list("groups", "Groups", ["∅ ← {spellings.join(" ← ")}"])
+}
+
+test "so can a meaning in wide letters" {
+  meaning = numbered("音", 200).join("")
+  var screen = Screen(example_sounds, "pa {meaning}")
+  screen.press("sp > b\r")
+  screen.check_list("words", "Words changed", ["pa → ba {meaning}"])
+
+  screen = Screen(example_sounds, "pa\nba {meaning}")
+  screen.press("sp > b\r")
+  screen.check_list("groups", "Groups", ["ba ← pa ← ba {meaning}"])
 }

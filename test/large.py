@@ -115,7 +115,36 @@ def the_ends_of_long_lists():
         program.quit()
 
 
+def twenty_changes(word_count):
+    """Each change but the last moves every word's first sound on by one letter."""
+    firsts = "bcdfghjklmnpqrstvwxy"
+    syllables = [consonant + vowel for consonant in firsts for vowel in "aeiou"]
+    endings = set()
+    while len(endings) < word_count // 2:
+        endings.add("a" + "".join(random.choices(syllables, k=random.randint(1, 4))))
+    endings = sorted(endings)
+    sounds = [f"{letter} consonant is{letter}" for letter in firsts]
+    sounds += [f"{letter} vowel is{letter}" for letter in "aeiou"]
+    words = [f"{first}{ending} word{at}" for at, ending in enumerate(endings) for first in "by"]
+    end, redraw, take_back = "\x1b[F", "\x0c", "\x12"
+    with Program(sounds, words) as program:
+        program.expect("", "Sounds: 25 of 25")
+        program.expect("s", f"Words changed: 0 of {word_count}")
+        for before, after in zip(firsts, firsts[1:]):
+            change = f"[+is{before}] > [-is{before} +is{after}] / # _ [+vowel]"
+            program.expect(f"{change}\r{redraw}", f"{before} → {after}")
+        program.expect(f"0 > e / _ #\r{redraw}", f"Groups that sound alike: {len(endings)}")
+        last = endings[-1]
+        program.expect(f"\t\t{end}{redraw}", f"y{last} → y{last}e word{len(endings) - 1}")
+        program.expect(f"\t{end}{redraw}", f"← b{last} word{len(endings) - 1}")
+        program.expect(take_back + redraw, f"Words changed: {len(endings)} of {word_count}")
+        program.expect(f"\x15[] > 0\r{redraw}", "∅")
+        program.expect("\x1b", "Features")
+        program.quit()
+
+
 random.seed(1)
 many_words()
 a_search_that_would_take_hours()
 the_ends_of_long_lists()
+twenty_changes(20_000)
