@@ -7,6 +7,8 @@ import ./sound_file
 
 // Fails with a message about the part that's wrong.
 pub fn parse(line: Str, inventory: Inventory) -> Change {
+  claim if succeeds { change.is_of(inventory, result) }
+
   parts = split_parts(lines.normalized(line), inventory)
   first = parts.first() else fail BadLine { message: "type a change, as in TARGET > RESULT" }
   target = item_or_nothing(first, "TARGET", inventory)
