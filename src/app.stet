@@ -51,6 +51,14 @@ pub type App {
     contrasts.are_neighbors(@inventory, @lexicon, open.sound, open.neighbors)
   }
 
+  // Her changes give only sounds that she has, and the effects are those of the list as it is now.
+  claim every typed in @changes { change.is_of(@inventory, typed.change) }
+  claim if @effects is some(found) {
+    effects.are_effects(@inventory, @lexicon, @changes.map(typed => typed.change), found)
+  }
+
+  claim every method except [add_change, take_back_change, set_changes] { @changes == old @changes }
+
   // Nothing else changes her marks or her choices, and nothing at all changes her language.
   claim every method except [toggle_mark, mark_shown, clear_marks, mark_only] {
     @description?.marked == (old @description)?.marked
@@ -218,29 +226,43 @@ pub fn App.open_changes(edit self) {
     ""
   }
 
-  @start_line(start)
+  @set_changes(@changes, start)
 }
 
 // Adds the change that's in the line, or else says what's wrong with it.
 pub fn App.add_change(edit self) {
+  claim if @refusal is none {
+    @changes.map(typed => typed.line) == (old @changes).map(typed => typed.line) + [old @line]
+      and (old @changes).is_prefix_of(@changes)
+  } else {
+    @changes == old @changes and @line == old @line
+  }
+
   typed = change_line.parse(@line, @inventory) catch bad {
     @refusal = bad.message
     return
   }
 
-  @changes.push(TypedChange { line: @line, change: typed })
-  @start_line("")
+  @set_changes(@changes + [TypedChange { line: @line, change: typed }], "")
 }
 
 // Moves the last change from the list into the line.
 pub fn App.take_back_change(edit self) {
-  if @changes.pop() is some(last) { @start_line(last.line) }
+  claim if (old @changes).last() is some(last) {
+    @changes + [last] == old @changes and @line == last.line
+  } else {
+    @changes.is_empty() and @line == old @line
+  }
+
+  if @changes.last() is some(last) { @set_changes(@changes[..@changes.size - 1], last.line) }
 }
 
-// Shows what the changes do now, with this text in the line.
-fn App.start_line(edit self, text: Str) {
-  @effects = Frozen.of(effects.find(@inventory, @lexicon, @changes.map(typed => typed.change)))
-  (@line, @refusal) = (text, none)
+// Shows what these changes do, with this text in the line.
+fn App.set_changes(edit self, take changes: List<TypedChange>, take line: Text) {
+  proved require every typed in changes { change.is_of(@inventory, typed.change) }
+
+  @effects = Frozen.of(effects.find(@inventory, @lexicon, changes.map(typed => typed.change)))
+  (@changes, @line, @refusal) = (changes, line, none)
 }
 
 pub fn App.close_changes(edit self) { @effects = none }
