@@ -51,23 +51,35 @@ fn line_panel(edit app: App) {
 }
 
 fn changes_panel(app: App) {
+  // Here and in the other panels, the list has a place for every item, and each draws its own.
+  claim before ui.scroll_list(count: count) { count == app.changes.size }
+  claim ui.scroll_list called
+
   count = app.changes.size
   ui.panel("Changes: {count}", width: :fill, padding: (1, 0), () => {
     ui.scroll_list("changes", count, follows_end: true, at => {
+      claim any ui.text(line) returned _ {
+        line == signed_decimal(at + 1) + ". " + app.changes[at].line
+      }
+
       ui.text("{at + 1}. {app.changes[at].line}")
     })
   })
 }
 
 fn sounds_panel(app: App, effects: Effects) {
+  claim before ui.scroll_list(count: count) { count == effects.selected.size }
+  claim effects.selected.is_empty() or ui.scroll_list called
+
   ui.panel("Sounds in the last change", width: :fill, padding: (1, 0), () => {
     if effects.selected.is_empty() {
       ui.text(why_no_sounds(app.inventory, app.changes.last()?.change), muted)
     } else {
       ui.scroll_list("selected", effects.selected.size, at => {
+        claim fate_row(sound: effects.selected[at].0, fate: effects.selected[at].1) called
+
         (sound, fate) = effects.selected[at]
-        style = if fate is :no_match | :several(_) { stuck_style } else { Style {} }
-        ui.text(fate_text(app.inventory, sound, fate), style)
+        fate_row(app.inventory, sound, fate)
       })
     }
   })
@@ -79,6 +91,11 @@ fn why_no_sounds(inventory: Inventory, last: Change?) -> Text {
     some(:insert(sound)) => "{inventory.spelling(sound)} is inserted."
     some(:delete(_) | :replace(_, _)) => "TARGET selects no sound."
   }
+}
+
+fn fate_row(inventory: Inventory, sound: SoundId, fate: Fate) {
+  style = if fate is :no_match | :several(_) { stuck_style } else { Style {} }
+  ui.text(fate_text(inventory, sound, fate), style)
 }
 
 fn fate_text(inventory: Inventory, sound: SoundId, fate: Fate) -> Text {
@@ -95,11 +112,18 @@ fn fate_text(inventory: Inventory, sound: SoundId, fate: Fate) -> Text {
 }
 
 fn words_panel(app: App, effects: Effects) {
+  claim before ui.scroll_list(count: count) { count == effects.changed.size }
+  claim ui.scroll_list called
+
   count = effects.changed.size
   title = "Words changed: {count} of {app.lexicon.words.size}"
   ui.panel(title, width: :fill, padding: (1, 0), () => {
     if app.lexicon.words.is_empty() { ui.text("No words are loaded.", muted) }
-    ui.scroll_list("words", count, at => word_row(app, effects.changed[at]))
+    ui.scroll_list("words", count, at => {
+      claim word_row(outcome: effects.changed[at]) called
+
+      word_row(app, effects.changed[at])
+    })
   })
 }
 
@@ -114,8 +138,13 @@ fn word_row(app: App, outcome: Outcome) {
 
 // Each word is an item of its own, so that a huge group is only laid out as far as it's in view.
 fn groups_panel(app: App, effects: Effects) {
+  claim before ui.scroll_list(count: count) { count == effects.alike.size }
+  claim ui.scroll_list called
+
   ui.panel("Groups that sound alike: {effects.group_count}", width: :fill, padding: (1, 0), () => {
     ui.scroll_list("groups", effects.alike.size, at => {
+      claim member_row(outcome: effects.alike[at], is_first: effects.starts_group(at)) called
+
       member_row(app, effects.alike[at], effects.starts_group(at))
     })
   })
