@@ -28,6 +28,16 @@ test "q quits, and the terminal is put back" {
   expect Stdout.out.contains("labial")
 }
 
+test "a change is tried in the real program, and leaves the files alone" {
+  run_as_written()  // If a key were lost, the change would rightly be another.
+  Stdin.after(1s, "sp > b\r")
+  Stdin.after(2s, "q")
+  Stdin.after(3s, "\x1b")
+  Stdin.after(4s, "q")
+  expect main() == 0 and Stdout.out.contains("1. p > b") and Stdout.out.contains("child")
+  expect Fs.files == disk_with_language().files
+}
+
 test "Ctrl-C isn't a success" {
   run_as_written()
   Stdin.after(1s, "\x03")
