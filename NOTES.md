@@ -23,7 +23,8 @@
     an 80 by 24 screen.
 13. A new word is written so that my word list would read it as just its sounds, with no dot that it
     could do without.
-14. The other screens show the language as loaded, with my marks and choices, whatever changes I try.
+14. The other screens show the language as loaded, with my marks and choices, whatever changes I
+    try.
 
 ## Other rules
 - Lacking a feature counts as a feature: `-voiced` can be chosen, can appear in a description, and
@@ -59,8 +60,9 @@
   selects every sound. A feature that's given twice with one sign counts once.
 - A bare `0` is refused in BEFORE and AFTER. A sound spelled `>`, `/` or `_`, or whose spelling
   begins with `[`, needs its dot, as `0` does.
-- A feature's name may end in a dot or in `]`. In a change, `[+approx.` is a spelling only if there's
-  such a sound, and the `]` of `+tone[1]` closes the brackets unless only `tone[1]` is a feature.
+- A feature's name may end in a dot or in `]`. In a change, `[+approx.` is a spelling only if
+  there's such a sound, and the `]` of `+tone[1]` closes the brackets unless only `tone[1]` is a
+  feature.
 - A word that one change alters and another puts back hasn't changed.
 - Words with no sounds left sound alike. Such a word has one place for an insertion, at both edges.
 - Groups are in the order of their first words, and a group's words are in the word list's order.

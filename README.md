@@ -2,7 +2,7 @@
 
 A full-screen terminal program for someone who is inventing a language. Choose features to narrow
 its sounds. Mark sounds to get the fewest features that describe them. Open a sound to see its
-nearest neighbors, and the word pairs that depend on each contrast.
+nearest neighbors, and the word pairs that depend on each contrast. Try sound changes on your words.
 
     stet build -o tmp/sounds
     tmp/sounds example/sounds.txt example/words.txt
@@ -13,16 +13,50 @@ Try this: press Tab, then Space to mark p, then Right and Space to mark b. The d
 ## Keys
 | Where | Key | What it does |
 |-|-|-|
-| Anywhere | Tab, arrows, q | Change panel, move or scroll, quit |
+| Anywhere | Tab, arrows | Change panel, move or scroll |
+| Anywhere but Changes | q | Quit |
 | Features | Space | Require the feature, then forbid it, then neither. `+` and `-` go straight there |
 | Sounds | Space, Enter | Mark or unmark the sound, open it |
 | Main screen | a, x | Mark all the sounds that are shown, unmark everything |
 | Main screen | u, c | Use the description as the chosen features, clear the chosen features |
+| Main screen | s | Open the Changes screen |
+| Changes | Enter, Ctrl-R, Esc | Add the change in the line, take the last one back into the line, go back |
 | An opened sound | Up and Down, Enter, Esc | See a neighbor's differences and pairs, open that neighbor, go back |
 
 The number beside a feature is how many of the sounds shown have it. ● is a marked sound, and ○ is
 an extra. A neighbor's row may be cut short, so the bottom panel has the selected neighbor's
 differences in full, above its pairs. Press Tab, and then the arrows scroll that panel.
+
+## Changes
+Press `s`, type a change, and press Enter to add it to the list. If sounds are marked, the line
+starts with their description. A change is `TARGET > RESULT`, or `TARGET > RESULT / BEFORE _ AFTER`,
+with spaces between the items.
+
+| Change | What it does |
+|-|-|
+| `ch > sh` | Turns every ch into sh |
+| `[+stop -voiced] > [+voiced] / [+vowel] _ [+vowel]` | Voices stops between vowels |
+| `h > 0 / _ #` | Deletes h at the end of a word |
+| `0 > e / # _ s [+stop]` | Inserts e at the start of a word, before s and a stop |
+
+- An item is one sound's spelling, or features in brackets, which select sounds as chosen features
+  do. Accents and signs are read as in your sounds. An item that ends in a dot is always a spelling,
+  so a sound spelled `0` is typed `0.`.
+- TARGET and RESULT are one item each. RESULT `0` deletes. TARGET `0` inserts RESULT, which has to
+  be a spelling, once in each place that fits, the word's ends included.
+- BEFORE and AFTER are any number of items, which match the sounds directly beside the place. `#`,
+  first in BEFORE or last in AFTER, is the word's edge.
+- A RESULT in brackets sets those features and keeps the rest. A sound that fits it already stays.
+  Any other becomes the sound with exactly the new features, and stays if there's none, or several.
+- A change judges every place on the word as it stood, so `a > e / e l _` turns pelala into pelela.
+  Each change works on what the one before left.
+- Anything else is refused, with the part that's wrong, and stays in the line.
+
+Below the line are the list, what the last change does to each sound that it selects, the words that
+end up different, and the groups of words that now sound alike. Press Tab, and then the arrows
+scroll a panel. A new word has a dot only where your word list would need one, and `∅` has no sounds
+left. Esc keeps the list, and the other screens show the language as it was loaded. Nothing is
+saved.
 
 ## Files
 Both are UTF-8, with one entry on each line. `#` begins a comment at the start of a line or after
@@ -82,6 +116,19 @@ Stet's own libraries.
   exactly one position, where they have the two sounds in question. No such pair is missing, and
   none is there twice.
 
+**Changes.** These proofs begin once a typed line has been read as a change.
+- A change alters each place that it describes, by the rules under Changes, and no other. It gives
+  only sounds that the language has. A deletion or a replacement never touches a sound that TARGET
+  doesn't select, a new sound always fits RESULT, and an insertion loses no sound.
+- The sounds listed for the last change are just those that its TARGET selects, each with what it
+  becomes or why it stays, and with every candidate if there are several.
+- The words listed as changed are just those that end up different after each change in turn, once
+  each, with the sounds that they end up with.
+- A word is in a group exactly when another ends up with the same sounds. Such words are listed
+  together, once each, and a new group begins just where the sounds differ.
+- All of that is always for the list as it is now. Only adding a change or taking one back alters
+  the list, and a change that's refused leaves the list and the line as they were.
+
 **The screen.** These proofs stop where text is handed to the terminal library, which lays it out,
 scrolls it and cuts off a row that's too long.
 - A notation such as `[+labial -voiced]` has just the features that it was written from.
@@ -91,7 +138,8 @@ scrolls it and cuts off a row that's too long.
 - The Sounds panel draws only sounds that fit the chosen features, each with its right ● or ○.
 - The distance, the number of pairs and the differences in a neighbor's row are that neighbor's.
 - However long they are, the lists are given a place for every feature, every sound that fits the
-  chosen features, every neighbor and every pair, and each place is asked to draw its own item. The
+  chosen features, every neighbor and every pair, and on the Changes screen for every change,
+  selected sound, changed word and word in a group. Each place is asked to draw its own item. The
   first item of a neighbor's bottom panel has all of its differences. That the keys then bring each
   of these into view is only tested.
 
@@ -107,17 +155,27 @@ scrolls it and cuts off a row that's too long.
   layouts.
 - The order of features and meanings, that words which sound alike keep the first spelling, and the
   wording of mistakes.
+- Reading a typed change, and which lines are refused.
+- That a new word reads back as its sounds, and has the fewest dots. For drawn words of up to 7
+  sounds, this is compared with reading every way to dot them.
+- The order of changed words and of groups, the number of groups, and the text of each row for a
+  sound, a word or a group.
 - Opening the files, passing on what they held, exit codes, and putting the terminal back.
 - Which key does what, and the rest of the screen: that the bottom panel follows the selected
   neighbor, the counts, the summary, the words of a pair and the letters picked out. After each step
   of a drawn session, the panels are compared with a slow model of the rules (src/screen.tests).
-  That uses up to 6 sounds, 4 features and 10 words, on a screen where they all fit.
+  That uses up to 6 sounds, 4 features, 10 words and 3 changes, on a screen where they all fit.
 - That the keys reach every feature, sound, neighbor, difference and pair on an 80 by 24 screen
   (src/reach.tests). That walks through 100 features, 100 sounds, 99 neighbors, 1,000 differences
   and 75 pairs. Clicks and other screen sizes are tried mainly for crashes.
+- That each change, sound, word and group on the Changes screen can be reached and read in full at
+  that size. That scrolls through about 100 of each, a group of 300, and items taller than a panel.
 - That the background search delivers its result, even if the marks change while it runs.
 - Speed. With 149 sounds and some 150,000 words, loading and opening a sound each take a second or
   two at most. Finding the shortest description is a hard problem in general. It's immediate for
   inventories like those of real languages. It can take minutes or far more when the answer has
   dozens of features, as for a sound that has none, among 300 that each have 3 of 80 at random. The
   screen then shows the best so far, says that it's still looking, and keeps taking keys.
+- The speed of changes. With 20,000 words, adding or taking back the twentieth takes under a tenth
+  of a second. Nothing limits a word's length, so a change such as `0 > a`, which doubles every
+  word, doubles the time and the memory each time that it's added.
