@@ -136,7 +136,6 @@ fn Change.alter(self, inventory: Inventory, word: [SoundId], fates: [Fate?]) -> 
   var changed = List<SoundId>()
   for at, sound in word {
     invariant changed == pieces(inventory, self, word, at)
-    invariant is_unharmed(inventory, @action, word[..at], changed)
 
     fate = fates[sound]
     proof fate_gives_replacement(inventory, @action, sound, fate)

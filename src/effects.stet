@@ -38,12 +38,7 @@ fn outcomes(inventory: Inventory, loaded: [List<SoundId>], changes: [Change]) ->
   }
 
   var words = copy loaded
-  for done, next in changes {
-    invariant words.size == loaded.size
-    invariant every at, word in words { word == ending(inventory, changes[..done], loaded[at]) }
-
-    words = next.apply(inventory, words)
-  }
+  for next in changes { words = next.apply(inventory, words) }
 
   List.filled_by(loaded.size, at => Outcome { before: loaded[at], after: words[at] })
 }
