@@ -133,7 +133,8 @@ def twenty_changes(word_count):
         for before, after in zip(firsts, firsts[1:]):
             change = f"[+is{before}] > [-is{before} +is{after}] / # _ [+vowel]"
             program.expect(f"{change}\r{redraw}", f"{before} → {after}")
-        program.expect(f"0 > e / _ #\r{redraw}", f"Groups that sound alike: {len(endings)}")
+        program.expect(f"0 > e / _ #\r{redraw}", "e is inserted.")
+        program.expect(redraw, f"Groups that sound alike: {len(endings)}")
         last = endings[-1]
         program.expect(f"\t\t{end}{redraw}", f"y{last} → y{last}e word{len(endings) - 1}")
         program.expect(f"\t{end}{redraw}", f"← b{last} word{len(endings) - 1}")
