@@ -1,8 +1,10 @@
 # Notes
 
 ## Open questions about the spec
-- **Should a sound spelled `∅` be told apart from a word with no sounds left?** A word of just that
-  sound is written `∅` too, since it needs no dot. Taken as no. The two are never grouped.
+- **How should a word with no sounds left be saved?** The screen shows `∅`, but a word list can't
+  hold an empty word, so that line would break rule 15, and leaving it out would break rule 7. For
+  now it's a comment in the word's place, as in `# h → ∅ breath`, and the screen says how many words
+  are. If no word has a sound left, there are no words to save.
 
 ## Rules that must always hold
 1. The features that I choose show me exactly the sounds that fit all of them.
@@ -25,6 +27,8 @@
     could do without.
 14. The other screens show the language as loaded, with my marks and choices, whatever changes I
     try.
+15. A saved file loads with my sounds, and its words have just the sounds that the changes left them.
+16. Saving never alters a file that's already there.
 
 ## Other rules
 - Lacking a feature counts as a feature: `-voiced` can be chosen, can appear in a description, and
@@ -67,4 +71,17 @@
 - Words with no sounds left sound alike. Such a word has one place for an insertion, at both edges.
 - Groups are in the order of their first words, and a group's words are in the word list's order.
 - Where a dot could go in several places, it goes as late as it can.
-- Nothing is saved, and the files are never changed.
+- A word of just a sound spelled `∅` looks on the screen like a word with no sounds left. The two
+  are never grouped, and only the first is saved as a word.
+- If a change has no `_` by itself after its `/`, but has one that's joined to something, it's
+  refused because `_` needs spaces around it. A `_` between brackets or in a sound's spelling doesn't
+  count, so then `_` is missing.
+- A save takes the lowest number whose name is free. A folder or a link takes a name too.
+- A change is saved as it was typed, but any line end in it, such as a pasted LS, becomes a space.
+- A saved file has no invisible characters, has its accents in their joined form, and ends each line
+  with LF.
+- Words that end up alike keep their own lines in a saved file, even if those are the same.
+- What the screen says about a save stays until the next save, until a change is added or taken
+  back, or until the Changes screen is left.
+- If the disk reports an error when the whole file is already in place, the file stays, and the
+  screen names it with a warning.
