@@ -80,7 +80,7 @@ fn action_of(take target: Item?, take result: Item?, result_text: Str) -> Action
 }
 
 fn context_of(parts: [Text], inventory: Inventory) -> Context {
-  place = parts.find("_") else fail BadLine { message: "_ is missing after /, to mark the place" }
+  place = parts.find("_") else fail BadLine { message: why_no_place(parts, inventory) }
   starts_word = parts[0] == "#"
   ends_word = parts[parts.size - 1] == "#"
   before = parts[if starts_word { 1 } else { 0 }..place]
@@ -91,6 +91,21 @@ fn context_of(parts: [Text], inventory: Inventory) -> Context {
     after: after.map(part => item_of(part, "AFTER", inventory)),
     ends_word,
   }
+}
+
+fn why_no_place(parts: [Text], inventory: Inventory) -> Text {
+  if parts.first_where(part => has_joined_place(part, inventory)) is some(part) {
+    "_ needs spaces around it, in {part}"
+  } else {
+    "_ is missing after /, to mark the place"
+  }
+}
+
+// A _ in a sound's spelling, or between brackets, wasn't meant to mark the place.
+fn has_joined_place(part: Str, inventory: Inventory) -> Bool {
+  if find_sound(part.trim_suffix("."), inventory) is not none { return false }
+  (start, rest) = part.cut('[')
+  start.has('_') or (rest else "").split('[').any(piece => piece.cut_last(']').1?.has('_') == true)
 }
 
 fn item_or_nothing(part: Str, role: Str, inventory: Inventory) -> Item? {

@@ -75,6 +75,17 @@ test "a line that isn't a change is refused, and the part that's wrong is named"
   expect read_line(line).contains(message)
 }
 
+test "a _ that's joined to something needs spaces" {
+  context = each("a_a", "_#", "#_", "a _a", "__", "a_[+stop -voiced]", "[+vowel]_[+vowel]")
+  expect read_line("p > b / {context}").starts_with("_ needs spaces around it, in ")
+  expect read_line("p > b / s a_ #") == "_ needs spaces around it, in a_"
+}
+
+test "a _ in a spelling or in a feature's name isn't taken for the place" {
+  context = each("a_b", "a_b.", "_.", "[+a_b]", "[+a_c]", "[+tone[1] +a_b]", "[+a_b +tone[1]]")
+  expect read_with("p a_b tone[1]\na_b\n_", "p > 0 / {context}").starts_with("_ is missing")
+}
+
 test "an item that ends in a dot is a spelling, whatever it looks like" {
   symbol = each("0", ">", "/", "_", "[", "[]", "[+x]", "[+x")
   expect read_with("{symbol} x x.", "{symbol}. > {symbol}. / {symbol}. _ {symbol}.")

@@ -190,6 +190,8 @@ test "case 8: a bad change is refused, and stays in the line" {
     ("p b", "expected > after p"),
     ("p >", "RESULT is missing"),
     ("p > b / a", "_ is missing"),
+    ("p > b / a_a", "_ needs spaces around it"),
+    ("h > 0 / _#", "_ needs spaces around it"),
     ("p > b / a # _", "# in BEFORE"),
     ("0 > 0", "and not 0"),
     ("0 > [+vowel]", "and not [+vowel]"),
