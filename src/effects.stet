@@ -31,7 +31,7 @@ pub fn find(inventory: Inventory, lexicon: Lexicon, changes: [Change]) -> Effect
   }
 }
 
-fn outcomes(inventory: Inventory, loaded: [List<SoundId>], changes: [Change]) -> List<Outcome> {
+pub fn outcomes(inventory: Inventory, loaded: [List<SoundId>], changes: [Change]) -> List<Outcome> {
   claim result.size == loaded.size
   claim every at, word in result {
     word.before == loaded[at] and word.after == ending(inventory, changes, loaded[at])
