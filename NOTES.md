@@ -83,5 +83,7 @@
 - Words that end up alike keep their own lines in a saved file, even if those are the same.
 - What the screen says about a save stays until the next save, until a change is added or taken
   back, or until the Changes screen is left.
-- If the disk reports an error when the whole file is already in place, the file stays, and the
-  screen names it with a warning.
+- If the disk reports an error when the whole file may already be in place, any such file stays,
+  and the screen says that it's perhaps not saved.
+- A file is written under a hidden name and then renamed, so that a part of a list never passes for
+  the whole. That draft is left only by a crash, or by a disk that refuses to remove it.
