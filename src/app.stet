@@ -6,6 +6,7 @@ import ./description { Description }
 import ./effects { Effects }
 import ./inventory { Choice, FeatureId, Inventory, SoundId, are_feature_names }
 import ./lexicon { Lexicon }
+import ./saving
 import ./shortener { SharedDraft }
 
 pub data OpenSound { sound: SoundId, neighbors: Frozen<List<Neighbor>> }
@@ -26,6 +27,8 @@ pub type App {
   // The change that's being typed, and why it was last refused.
   pub line: Text = "",
   pub readonly refusal: Text? = none,
+  // What came of the last save, until the list is altered or the Changes screen is opened again.
+  pub readonly last_save: saving.Report? = none,
   // The panel that gets the focus back when the Changes screen closes.
   pub main_focus: Text = "features",
   pub feature_cursor: FeatureId = 0,
@@ -262,7 +265,9 @@ fn App.set_changes(edit self, take changes: List<TypedChange>, take line: Text) 
   proved require every typed in changes { change.is_of(@inventory, typed.change) }
 
   @effects = Frozen.of(effects.find(@inventory, @lexicon, changes.map(typed => typed.change)))
-  (@changes, @line, @refusal) = (changes, line, none)
+  (@changes, @line, @refusal, @last_save) = (changes, line, none, none)
 }
+
+pub fn App.save(edit self) { @last_save = saving.save(@inventory, @lexicon, @changes) }
 
 pub fn App.close_changes(edit self) { @effects = none }

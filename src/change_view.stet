@@ -6,11 +6,13 @@ import ./change { Change, Fate }
 import ./effects { Effects, Outcome }
 import ./inventory { Inventory, SoundId }
 import ./lexicon { Word }
+import ./saving
 import ./word_file
 
 const muted = Style { dim: true }
 const new_style = Style { bold: true }
 const stuck_style = Style { color: :yellow }
+const refused_style = Style { color: :red }
 
 pub fn show(edit app: App, effects: Effects) {
   line_panel(edit app)
@@ -28,6 +30,11 @@ pub fn show(edit app: App, effects: Effects) {
     })
   })
 
+  if app.last_save is some(report) {
+    ui.text(save_text(report), if report is :saved(_, _) { new_style } else { refused_style })
+  }
+
+  if ui.is_pressed(:char('s'), mods: :ctrl, help: "save words") { app.save() }
   if ui.is_pressed(:char('r'), mods: :ctrl, help: "take back the last change") {
     app.take_back_change()
     ui.focus("line")
@@ -39,11 +46,25 @@ pub fn show(edit app: App, effects: Effects) {
   }
 }
 
+fn save_text(report: saving.Report) -> Text {
+  match report {
+    :saved(name, 0) => "Saved as {name}."
+    :saved(name, count) => {
+      "Saved as {name}. {count.with_noun("word")} with no sounds left went into comments."
+    }
+    :no_changes => "Not saved: there are no changes in the list."
+    :no_words => "Not saved: no words are loaded."
+    :no_sounds_left => "Not saved: no words have any sounds left."
+    :failed(reason) => "Not saved: can't write {reason}"
+    :unsure(name, reason) => "Perhaps not saved as {name}, so save again. {reason}"
+  }
+}
+
 fn line_panel(edit app: App) {
   ui.panel("New change", height: :at_most(7), padding: (1, 0), () => {
     if ui.text_input("line", edit app.line) { app.add_change() }
     if app.refusal is some(reason) {
-      ui.text("Not added: {reason}", Style { color: :red })
+      ui.text("Not added: {reason}", refused_style)
     } else {
       ui.label("Type TARGET > RESULT, or TARGET > RESULT / BEFORE _ AFTER, and press Enter.", muted)
     }
