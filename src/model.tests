@@ -266,3 +266,18 @@ pub fn Language.groups(self, changes: [Change]) -> List<Text> {
 
   groups
 }
+
+// Returns the lines of the file that saving gives, or none if it gives no file.
+pub fn Language.saved_lines(self, changes: [Change]) -> List<Text>? {
+  if changes.is_empty() or @words().all(word => @after_changes(changes, word).is_empty()) {
+    return none
+  }
+
+  comments = List.filled_by(changes.size, at => "# {at + 1}. {@typed(changes[at])}")
+  comments + @words().map(word => {
+    (ending, loaded) = (@after_changes(changes, word), entry(word))
+    if ending == word { return loaded }
+    if ending.is_empty() { return "# {loaded.replace(" ", " → ∅ ")}" }
+    "{@new_spelling(ending)} {loaded.cut(' ').1 else panic("every word has a meaning")}"
+  })
+}

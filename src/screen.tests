@@ -1,5 +1,6 @@
 // Loads a drawn language from its files, types drawn keys, and after each step compares the whole
-// screen with the model. It reads only the screen, and never the program's state.
+// screen with the model. It reads only the screen and the saved files, never the program's state.
+import system { FakeDisk }
 import extra/term_ui as ui
 import extra/tui { Frame }
 import ./app { App }
@@ -16,14 +17,15 @@ const down = "\x1b[B"
 const escape = "\x1b"
 const home = "\x1b[H"
 const right = "\x1b[C"
+const save = "\x13"
 const take_back = "\x12"
 
-with SharedDraft = Draft.new()
+with SharedDraft = Draft.new(), Fs, Disk, FileInfo, FileControl = FakeDisk.new()
 
 type Feature = Int where 0 <= it < 4
 type Position = Int where 0 <= it < 6
 
-type Edit = add(Change) | take_back
+type Edit = add(Change) | take_back | save
 type Edits = List<Edit> where it.size <= 5
 
 type Step =
@@ -49,6 +51,7 @@ type Trial {
   chosen: Wishes = [none; 4],
   marked: List<Int> = [],
   changes: List<Change> = [],
+  saved: Map<Text, List<u8>> = Map(),
   state: App,
   session: ui.Session,
   frame: Frame,
@@ -296,6 +299,21 @@ fn Trial.take_back(edit self) {
   @check_changes(@language.typed(last))
 }
 
+fn Trial.save(edit self) {
+  line = @panel("New change")[1..].join(" ").cut_text("Type TARGET").0.trim()
+  @press(save)
+  if @language.saved_lines(@changes) is some(lines) {
+    name = "changed-{@saved.size + 1}.txt"
+    @saved[name] = copy lines.map(written => "{written}\n").join("").bytes
+    expect @frame.text().contains("Saved as {name}.")
+  } else {
+    expect @frame.text().contains("Not saved: ")
+  }
+
+  expect Fs.files == @saved
+  @check_changes(line)
+}
+
 // Three insertions make long words, so the screen is widened, and a fourth change replaces the
 // last.
 fn Trial.try_changes(edit self, edits: [Edit]) {
@@ -304,6 +322,11 @@ fn Trial.try_changes(edit self, edits: [Edit]) {
   @press("s")
   @check_changes(start)
   for next in edits {
+    if next is :save {
+      @save()
+      continue
+    }
+
     if next is :take_back or @changes.size == 3 { @take_back() }
     :add(change) = next else continue
     @session.send_keys(clear_line)
@@ -377,7 +400,7 @@ test "whatever changes she tries, the screen agrees with the rules" (
   language: Language,
   edits: Edits,
 ) {
-  check_steps(language, [:try_changes(edits), :open(0, 0)])
+  check_steps(language, [:try_changes(edits), :try_changes([:save]), :open(0, 0)])
 }
 
 // Drawn word lists are seldom this dense in pairs.
@@ -400,7 +423,7 @@ test "a language with many pairs agrees too" {
 }
 
 test "so do changes to that language, which make many groups" (edits: Edits) {
-  check_steps(dense_language(), [:try_changes(edits)])
+  check_steps(dense_language(), [:try_changes(edits), :try_changes([:save])])
 }
 
 // Drawn languages seldom need more than two.
