@@ -55,6 +55,16 @@ class Program:
             output += self.read()
         print(f"{time.monotonic() - start:5.2f} s  {text}")
 
+    def save(self, name):
+        """Saves, and returns the lines of the new file, which it then removes."""
+        before = set(os.listdir())
+        self.expect("\x13", f"Saved as {name}.")
+        assert set(os.listdir()) == before | {name}
+        with open(name) as file:
+            lines = file.read().splitlines()
+        os.remove(name)
+        return lines
+
     def quit(self):
         os.write(self.terminal, b"q")
         start = time.monotonic()
@@ -90,6 +100,11 @@ def many_words():
         program.expect("", "Sounds: 149 of 149")
         program.expect("\t ", "the fewest possible")
         program.expect("\r", f"It tells apart {pair_count:,} pairs")
+        program.expect("\x1b", "Features")
+        program.expect("s\x150 > e / _ #\r", "e is inserted.")
+        saved = program.save("changed-1.txt")
+        assert saved == ["# 1. 0 > e / _ #"] + [line.replace(" ", "e ", 1) for line in lines]
+        program.expect("\x1b", "Features")
         program.quit()
 
 
@@ -138,10 +153,29 @@ def twenty_changes(word_count):
         last = endings[-1]
         program.expect(f"\t\t{end}{redraw}", f"y{last} → y{last}e word{len(endings) - 1}")
         program.expect(f"\t{end}{redraw}", f"← b{last} word{len(endings) - 1}")
+        saved = program.save("changed-1.txt")
+        assert saved[20:] == ["y" + word[1:].replace(" ", "e ") for word in words]
         program.expect(take_back + redraw, f"Words changed: {len(endings)} of {word_count}")
         program.expect(f"\x15[] > 0\r{redraw}", "∅")
         program.expect("\x1b", "Features")
         program.quit()
+
+
+def many_names_that_are_taken():
+    os.mkdir("changed-1.txt")
+    os.symlink("words.txt", "changed-2.txt")
+    os.symlink("../nowhere", "changed-3.txt")
+    os.mkfifo("changed-4.txt")
+    for number in range(5, 3000):
+        open(f"changed-{number}.txt", "x").close()
+    with Program(["p", "b", "a"], ["pa leaf"]) as program:
+        program.expect("", "Sounds: 3 of 3")
+        program.expect("sp > b\r", "p → b")
+        assert program.save("changed-3000.txt") == ["# 1. p > b", "ba leaf"]
+    with open("words.txt") as file:
+        assert file.read() == "pa leaf"
+    assert not os.path.exists("../nowhere")
+    assert all(os.path.getsize(f"changed-{number}.txt") == 0 for number in range(5, 3000))
 
 
 random.seed(1)
@@ -149,3 +183,4 @@ many_words()
 a_search_that_would_take_hours()
 the_ends_of_long_lists()
 twenty_changes(20_000)
+many_names_that_are_taken()
