@@ -268,6 +268,18 @@ fn App.set_changes(edit self, take changes: List<TypedChange>, take line: Text) 
   (@changes, @line, @refusal, @last_save) = (changes, line, none, none)
 }
 
-pub fn App.save(edit self) { @last_save = saving.save(@inventory, @lexicon, @changes) }
+// Saves what the list of changes gives, whatever is in the line.
+pub fn App.save(edit self) {
+  claim identical(self, App { ..old self, last_save: @last_save })
+  claim before saving.save(inventory, lexicon, changes) {
+    inventory == (old @inventory).value
+      and identical(lexicon, (old @lexicon).value)
+      and changes == old @changes
+  }
+
+  claim last saving.save returned report and @last_save == report
+
+  @last_save = saving.save(@inventory, @lexicon, @changes)
+}
 
 pub fn App.close_changes(edit self) { @effects = none }

@@ -2,7 +2,7 @@
 part of effects
 
 // The word after each of the changes in turn.
-spec fn ending(inventory: Inventory, changes: [Change], word: [SoundId]) -> [SoundId] {
+pub spec fn ending(inventory: Inventory, changes: [Change], word: [SoundId]) -> [SoundId] {
   // Any sound that the word didn't have is one of the language's.
   claim if (every each_change in changes { change.is_of(inventory, each_change) }) {
     every sound in result { sound < inventory.sounds.size or word.has(sound) }

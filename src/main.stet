@@ -11,10 +11,15 @@ import extra/term_ui as ui
 import ./app { App }
 import ./lexicon { Lexicon }
 import ./lines { Mistakes }
+import ./saving
 import ./shortener { Draft, SharedDraft }
 import ./sound_file
 import ./view
 import ./word_file
+
+// No file that's already there is ever altered, since `save_new` refuses a name that's taken.
+claim never uses files except [files.read, io.save_new]
+claim never uses io.save_new except [saving.save]
 
 // Finds the sounds that go together in an invented language.
 data Options {

@@ -3,8 +3,9 @@ import io
 import ./app { TypedChange }
 import ./changed_list
 import ./effects
-import ./inventory { Inventory }
+import ./inventory { Inventory, SoundId }
 import ./lexicon { Lexicon }
+import ./word_file
 
 pub type Report =
   | saved(name: Text, soundless_count: Size)
@@ -16,6 +17,27 @@ pub type Report =
   | unsure(name: Text, reason: Text)
 
 pub fn save(inventory: Inventory, lexicon: Lexicon, changes: [TypedChange]) -> Report {
+  spec tried = changes.map(typed => typed.change)
+
+  // What's written loads with her sounds, and has just the words that the changes left.
+  claim before io.save_new(_, contents, _) {
+    contents.utf8() is some(list) and every sounds: List<SoundId> {
+      word_file.parse(list, inventory).words.has(sounds)
+        == (not sounds.is_empty()
+          and any loaded, _ in lexicon.words { effects.ending(inventory, tried, loaded) == sounds })
+    }
+  }
+
+  // It tries just when there's something to save.
+  claim (io.save_new called)
+    == (not changes.is_empty() and any loaded, _ in lexicon.words {
+      not effects.ending(inventory, tried, loaded).is_empty()
+    })
+
+  // It stops at the first file that it writes, and says "saved" just if there's one.
+  claim before io.save_new(_, _, _) { not io.save_new returned _ }
+  claim (result is :saved(_, _)) == (io.save_new returned _)
+
   if changes.is_empty() { return :no_changes }
   if lexicon.words.is_empty() { return :no_words }
 
