@@ -73,9 +73,9 @@
 - Where a dot could go in several places, it goes as late as it can.
 - A word of just a sound spelled `∅` looks on the screen like a word with no sounds left. The two
   are never grouped, and only the first is saved as a word.
-- If a change has no `_` by itself after its `/`, but has one that's joined to something, it's
-  refused because `_` needs spaces around it. A `_` between brackets or in a sound's spelling doesn't
-  count, so then `_` is missing.
+- A refusal never says that `_` is missing if one is joined to something after the `/`. It says that
+  `_` needs spaces around it, unless it has found another fault first, such as an unclosed bracket
+  in `[+vowel]_`. A `_` between brackets or in a sound's spelling doesn't count.
 - A save takes the lowest number whose name is free. A folder or a link takes a name too.
 - A change is saved as it was typed, but any line end in it, such as a pasted LS, becomes a space.
 - A saved file has no invisible characters, has its accents in their joined form, and ends each line

@@ -2,7 +2,8 @@
 
 A full-screen terminal program for someone who is inventing a language. Choose features to narrow
 its sounds. Mark sounds to get the fewest features that describe them. Open a sound to see its
-nearest neighbors, and the word pairs that depend on each contrast. Try sound changes on your words.
+nearest neighbors, and the word pairs that depend on each contrast. Try sound changes on your words,
+and save what they give as a new word list.
 
     stet build -o tmp/sounds
     tmp/sounds example/sounds.txt example/words.txt
@@ -21,6 +22,7 @@ Try this: press Tab, then Space to mark p, then Right and Space to mark b. The d
 | Main screen | u, c | Use the description as the chosen features, clear the chosen features |
 | Main screen | s | Open the Changes screen |
 | Changes | Enter, Ctrl-R, Esc | Add the change in the line, take the last one back into the line, go back |
+| Changes | Ctrl-S | Save the words as they end up |
 | An opened sound | Up and Down, Enter, Esc | See a neighbor's differences and pairs, open that neighbor, go back |
 
 The number beside a feature is how many of the sounds shown have it. ● is a marked sound, and ○ is
@@ -55,8 +57,34 @@ with spaces between the items.
 Below the line are the list, what the last change does to each sound that it selects, the words that
 end up different, and the groups of words that now sound alike. Press Tab, and then the arrows
 scroll a panel. A new word has a dot only where your word list would need one, and `∅` has no sounds
-left. Esc keeps the list, and the other screens show the language as it was loaded. Nothing is
-saved.
+left. Esc keeps the list, and the other screens show the language as it was loaded.
+
+## Saving
+Press Ctrl-S in any panel of the Changes screen to save your words as the list of changes leaves
+them. A change that's typed but not added doesn't count, and the list and the line stay as they are.
+The file is `changed-1.txt`, in the folder where you started the program, or `changed-2.txt` if that
+name is taken, and so on. The screen names it. To see the later language's pairs, start on it:
+
+    tmp/sounds example/sounds.txt changed-1.txt
+
+The file begins with the changes, as comments. Then come your words in their order, with a line for
+each meaning. A changed word is written as it is on the screen, and an unchanged one as you wrote
+it. Your comments aren't copied.
+
+    # 1. h > 0
+    asu smoke
+    pa.la leaf
+    pa.la page
+    # h → ∅ breath
+
+A word list can't hold a word with no sounds left, so such a word becomes a comment, as in that last
+line, and the screen says how many did. If there are no changes or no words, or no word has a sound
+left, or the file can't be written, the screen says so and there's no file. If the disk reports an
+error at the last moment, the screen says "Perhaps not saved", and the whole file may be there.
+
+A file that's already there is never altered. The limits in package.stet let the program write only
+`changed-*.txt`. Each is written under a hidden name and then renamed, so a crash may leave that
+hidden draft, but never a part of a list under a real name.
 
 ## Files
 Both are UTF-8, with one entry on each line. `#` begins a comment at the start of a line or after
@@ -129,6 +157,13 @@ Stet's own libraries.
 - All of that is always for the list as it is now. Only adding a change or taking one back alters
   the list, and a change that's refused leaves the list and the line as they were.
 
+**Saving.**
+- The program's only way to write a file is a library call that creates a new one, and refuses a
+  name that's taken. A save stops at the first such call that succeeds, and counts as saved exactly
+  when there was one.
+- It tries to write exactly when there's a change in the list, and some word has a sound left.
+- Saving uses the language and the list as they are now, and alters neither them nor the line.
+
 **The screen.** These proofs stop where text is handed to the terminal library, which lays it out,
 scrolls it and cuts off a row that's too long.
 - A notation such as `[+labial -voiced]` has just the features that it was written from.
@@ -144,6 +179,10 @@ scrolls it and cuts off a row that's too long.
   of these into view is only tested.
 
 ## What's checked as it runs
+- That a saved file loads with your sounds, and that its words have just the sounds that the changes
+  left them. Every save loads its text first, and would panic and write nothing otherwise. It's
+  proved that nothing is written without passing that check. That it always passes is only tested,
+  on drawn words with overlapping spellings and loose accents.
 - That the search finds a first description. It would panic otherwise.
 - Some indexes and arguments, such as that a chosen feature or an opened sound exists. Nothing is
   proved never to panic, but a panic while a key is handled only undoes that key.
@@ -160,6 +199,10 @@ scrolls it and cuts off a row that's too long.
   sounds, this is compared with reading every way to dot them.
 - The order of changed words and of groups, the number of groups, and the text of each row for a
   sound, a word or a group.
+- A saved file's name, comments, meanings, spellings and order, which are compared with the slow
+  model, and what the screen says about a save.
+- That a save leaves the whole file or none, on a simulated disk that fills up, fails or loses
+  power, and with three saves at once.
 - Opening the files, passing on what they held, exit codes, and putting the terminal back.
 - Which key does what, and the rest of the screen: that the bottom panel follows the selected
   neighbor, the counts, the summary, the words of a pair and the letters picked out. After each step
@@ -179,3 +222,5 @@ scrolls it and cuts off a row that's too long.
 - The speed of changes. With 20,000 words, adding or taking back the twentieth takes under a tenth
   of a second. Nothing limits a word's length, so a change such as `0 > a`, which doubles every
   word, doubles the time and the memory each time that it's added.
+- The speed of saving. It takes about 0.15 seconds for 20,000 words, and one or two seconds for
+  150,000. Keys wait until it's done.
