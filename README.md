@@ -110,8 +110,9 @@ has three sounds. A dot keeps letters apart, so `as.ha` has four.
     as.ha  to forget
 
 ## What's proved
-These hold for every input, whenever the function in question returns. They rely on the claims of
-Stet's own libraries.
+These hold for every input, if the work finishes without a panic. They rely on the claims of Stet's
+own libraries. They're about the answers that the program works out. Which key does what is only
+tested, and so is how an answer is shown, apart from what's under "The screen".
 
 **The files.** These proofs begin once a file has been cut into lines, and each line into its words.
 - Each line that isn't blank or a comment gives one sound, with that spelling and just the features
@@ -124,8 +125,9 @@ Stet's own libraries.
   read by itself. Sounds in a row never have the letters of a single sound, as s and h have those of
   sh, unless a dot comes between them.
 - The sounds of a word exist, and spell it exactly, apart from its dots.
-- A word is refused only if no sounds spell one of its parts, or it's nothing but dots. An accented
-  letter such as á needs a sound of its own: the sounds a and a bare accent don't spell it.
+- A word is refused only if no sounds spell one of its parts, or it's nothing but dots.
+- A letter such as á needs a sound of its own: the sounds a and a bare accent don't spell it. That's
+  proved if á was typed as one character, and only tested if it was typed as two.
 
 **Features and descriptions.**
 - Chosen features select exactly the sounds that fit them all, once each.
@@ -158,31 +160,34 @@ Stet's own libraries.
   the list, and a change that's refused leaves the list and the line as they were.
 
 **Saving.**
-- The program's only way to write a file is a library call that creates a new one, and refuses a
-  name that's taken. A save stops at the first such call that succeeds, and counts as saved exactly
-  when there was one.
-- It tries to write exactly when there's a change in the list, and some word has a sound left.
+- The program writes only by asking Stet's library for a new file, which refuses a name that's
+  taken. The library has one gap: on some shared folders, it could replace a file that another
+  program creates under that name at the same moment.
+- A save stops once it has written a file, and counts as saved exactly when a write succeeded.
+- A save tries to write exactly when there's a change in the list, and some word has a sound left.
 - Saving uses the language and the list as they are now, and alters neither them nor the line.
 
 **The screen.** These proofs stop where text is handed to the terminal library, which lays it out,
-scrolls it and cuts off a row that's too long.
+scrolls it and cuts off a row that's too long. So they don't promise that every letter appears, and
+one kind doesn't: a sound that's a bare mark, such as the tone in `ɛ́`, can be missing from pairs,
+neighbors and a change's sounds (see REVIEWS.md). Listing `ɛ́` as a sound of its own avoids that.
 - A notation such as `[+labial -voiced]` has just the features that it was written from.
 - The Description panel is given the current description, its true number of features, the marked
   sounds and every extra. It says "Exact" only if there are no extras, and "the fewest possible"
   only of a shortest description.
 - The Sounds panel draws only sounds that fit the chosen features, each with its right ● or ○.
 - The distance, the number of pairs and the differences in a neighbor's row are that neighbor's.
-- However long they are, the lists are given a place for every feature, every sound that fits the
-  chosen features, every neighbor and every pair, and on the Changes screen for every change,
-  selected sound, changed word and word in a group. Each place is asked to draw its own item. The
-  first item of a neighbor's bottom panel has all of its differences. That the keys then bring each
-  of these into view is only tested.
+- A neighbor's bottom panel is given all of its differences.
+- However long a list is, it's given every item, each in its own place. That goes for features,
+  sounds, neighbors and pairs, and for all four lists on the Changes screen. That the keys bring
+  each item into view is only tested.
 
 ## What's checked as it runs
 - That a saved file loads with your sounds, and that its words have just the sounds that the changes
   left them. Every save loads its text first, and would panic and write nothing otherwise. It's
   proved that nothing is written without passing that check. That it always passes is only tested,
-  on drawn words with overlapping spellings and loose accents.
+  on drawn words with overlapping spellings and loose accents. The check sees only which words the
+  file has. That each meaning is there, beside the right word, is only tested.
 - That the search finds a first description. It would panic otherwise.
 - Some indexes and arguments, such as that a chosen feature or an opened sound exists. Nothing is
   proved never to panic, but a panic while a key is handled only undoes that key.
