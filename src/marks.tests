@@ -1,5 +1,6 @@
 // Checks that combining marks can be seen, when they're sounds of their own. It reads only the
 // screen, and never the program's state.
+import unicode
 import extra/term_ui as ui
 import extra/tui { Frame }
 import ./app { App }
@@ -20,11 +21,11 @@ fn Screen.new(
   keys: Str,
   sounds: Str = tone_sounds,
   words: Str = tone_words,
-  columns: Int = 80,
+  size: (Int, Int) = (80, 24),
 ) -> Screen {
   inventory = sound_file.parse(sounds)
   state = App.new(inventory, word_file.parse(words, inventory))
-  var screen = Screen { state, session: ui.Session.new((columns, 24)), frame: Frame.new((0, 0)) }
+  var screen = Screen { state, session: ui.Session.new(size), frame: Frame.new((0, 0)) }
   screen.press(keys)
   screen
 }
@@ -66,4 +67,75 @@ test "case 2: so do a dental mark and Devanagari vowel signs" {
   signs = "क stop\nल liquid\n\u{941} vowel high\n\u{93e} vowel"
   screen = Screen("\t{end}\r", signs, "कुल family\nकाल time")
   expect screen.pairs() == ["काल time ~ कुल family"] and screen.picked_out() == ["का", "कु"]
+}
+
+// There are marks of each kind, and one with a letter after it. Unicode joins or reorders none.
+const letters: List<Text> = ["ɛ", "क", "音", "ʃʒ"]
+const marks: List<Text> = ["\u{301}", "\u{300}", "\u{941}", "\u{93e}", "\u{20dd}", "\u{304}ŋ"]
+const spellings: List<Text> = letters + marks
+
+type Sound = Int where 0 <= it < 10
+type Columns = Int where 40 <= it <= 120
+
+// A sound in a word, perhaps with a dot before it.
+data Piece { has_dot: Bool, sound: Sound }
+type Pieces = List<Piece> where it.size <= 8
+
+fn is_mark(char: Char) -> Bool { marks.any(mark => mark.starts_with("{char}")) }
+
+fn written(pieces: [Piece]) -> Text {
+  pieces.map(piece => (if piece.has_dot { "." } else { "" }) + spellings[piece.sound]).join("")
+}
+
+// Returns each letter with its marks, and whether the sound at `position` has a part in it.
+fn letters_of(word: [Piece], position: Size) -> List<(Text, Bool)> {
+  var found = List<(Text, Bool)>()
+  for at, piece in word {
+    if piece.has_dot { found.push((".", false)) }
+    for char in spellings[piece.sound].chars {
+      if not is_mark(char) { found.push(("", false)) }
+      edit last = found[found.size - 1]
+      last.0.push_char(char)
+      last.1 = last.1 or at == position
+    }
+  }
+
+  found
+}
+
+// Returns the two sides of the only pair, each read down its own half of the panel, without spaces.
+fn Screen.sides(self) -> List<Text> {
+  rows = @frame.text().lines().map(line => copy line)
+  top = rows.find_last_where(row => row.contains(" ~ ")) else panic("no pair in\n{@frame.text()}")
+  middle = unicode.display_width(rows[top].cut('~').0)
+  var first = "", second = ""
+  for row in rows[top..].filter(row => row.starts_with("│")) {
+    left = unicode.truncate(row, middle, "")
+    first.add(left)
+    second.add(row[left.size..])
+  }
+
+  [first, second].map(side => side.replace("│", "").replace("~", "").replace(" ", ""))
+}
+
+test "any pair is shown whole, with just the letters of its two sounds picked out" (
+  before: Pieces,
+  first: Piece,
+  second: Piece,
+  after: Pieces,
+  columns: Columns,
+) {
+  if first.sound == second.sound { return }
+  start = [Piece { has_dot: false, sound: 0 }] + before
+  words = [start + [first] + after, start + [second] + after]
+  list = "{written(words[0])} one\n{written(words[1])} two"
+  screen = Screen("\t{right.repeat(first.sound)}\r", spellings.join("\n"), list, (columns, 50))
+
+  shown = words.map(word => letters_of(word, start.size))
+  whole = shown.map(word => word.map(letter => letter.0).join(""))
+  expect screen.sides() == ["{whole[0]}one", "{whole[1]}two"]
+
+  // If the words wrap, the second's sound may be on a higher row than the first's.
+  picked = shown.flat_map(word => word.filter(letter => letter.1).map(letter => letter.0))
+  expect screen.picked_out().join("").char_list().sorted() == picked.join("").char_list().sorted()
 }
