@@ -36,6 +36,9 @@
   no third, "unspecified" value.
 - A pair is one sound in place of another, never a sound added. So `pa` and `pan` aren't a pair.
 - With no pairs for p and b, their panel says "No two words differ only by one p in place of b."
+- In a pair, a sound that shares a letter with another is picked out as that letter with all of its
+  marks. A mark that I wrote after a dot is on the dot. Each letter of a conjunct such as `स्त`
+  counts by itself.
 - `sh` is one sound, even when `s` and `h` are sounds too, unless it's written `s.h`.
 - A letter such as á needs a sound of its own. A bare tone mark works as a sound only on a letter
   that Unicode has no joined form for, as in `ɛ́`.

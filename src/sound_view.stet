@@ -4,6 +4,7 @@ import extra/tui { Run, Style }
 import ./app { App, OpenSound }
 import ./contrasts { Neighbor }
 import ./inventory { Inventory, SoundId, are_feature_names, reads_as }
+import ./legible
 import ./lexicon { Pair }
 
 const muted = Style { dim: true }
@@ -161,10 +162,11 @@ fn word_runs(app: App, sounds: [SoundId], position: Size) -> List<Run> {
     end = start + app.inventory.spelling(sound).size
   }
 
+  (before, picked_out, after) = legible.cut_around(word.spelling, start, end)
   [
-    Run { text: word.spelling[..start] },
-    Run { text: word.spelling[start..end], style: contrast_style },
-    Run { text: word.spelling[end..] },
+    Run { text: before },
+    Run { text: picked_out, style: contrast_style },
+    Run { text: after },
     Run { text: "  {word.meanings.join("; ")}", style: muted },
   ]
 }
