@@ -1,5 +1,7 @@
 // Checks that combining marks can be seen, when they're sounds of their own. It reads only the
 // screen, and never the program's state.
+import io
+import system { FakeDisk }
 import unicode
 import extra/term_ui as ui
 import extra/tui { Frame }
@@ -11,9 +13,12 @@ import ./word_file
 
 const end = "\x1b[F"
 const right = "\x1b[C"
+const save = "\x13"
 
 const tone_sounds = "p stop\nɛ vowel\nɔ vowel back\n\u{301} tone high\n\u{300} tone"
 const tone_words = "pɛ\u{301} fire\npɛ\u{300} water\npɔ\u{301} stone"
+
+with Fs, Disk, FileInfo, FileControl = FakeDisk.new()
 
 type Screen { state: App, session: ui.Session, frame: Frame }
 
@@ -67,6 +72,43 @@ test "case 2: so do a dental mark and Devanagari vowel signs" {
   signs = "क stop\nल liquid\n\u{941} vowel high\n\u{93e} vowel"
   screen = Screen("\t{end}\r", signs, "कुल family\nकाल time")
   expect screen.pairs() == ["काल time ~ कुल family"] and screen.picked_out() == ["का", "कु"]
+}
+
+test "case 3: a listed change keeps the tone at its end, and is saved with no circle" {
+  typed = "[+stop] > [+voiced] / _ [+vowel] \u{301}"
+  var screen = Screen("s{typed}\r{save}", "{tone_sounds}\nb stop voiced")
+  expect screen.panel("Changes")[1..].join(" ") == "1. [+stop] > [+voiced] / _ [+vowel] ◌\u{301}"
+  expect screen.panel("Words changed")[1..]
+    == ["pɛ\u{301} → bɛ\u{301} fire", "pɔ\u{301} → bɔ\u{301} stone"]
+  expect io.read_text("changed-1.txt")
+    == "# 1. {typed}\nbɛ\u{301} fire\npɛ\u{300} water\nbɔ\u{301} stone\n"
+
+  screen.press("\u{301} > p\r")
+  expect screen.panel("Changes").last() == "2. ◌\u{301} > p"
+}
+
+test "case 3: a tone that's typed first can be seen in the line" {
+  expect Screen("s\u{301} > p").panel("New change")[1] == "◌\u{301} > p"
+}
+
+test "case 4: a tone is named among the extras, at each width" {
+  others = "e i o u aa ee ii oo uu ai au ei ou"
+  sounds = "a {others} \u{301}".words().map(vowel => "{vowel} vowel\n").join("") + "p stop"
+  lines = Screen("\t ", sounds, "", (each(80..=120), 24)).panel("Description")
+  expect lines[2] == "[+vowel]"
+  expect lines[3..].join(" ").starts_with("○ Unavoidable extras: {others} ◌\u{301} They fit")
+}
+
+test "case 5: a tone has a name wherever it's a sound by itself" {
+  var screen = Screen("\t{end}")
+  expect screen.panel("Sounds:")[2..] == ["p ɛ ɔ ◌\u{301} ◌\u{300}", "◌\u{300}: tone"]
+
+  screen.press("\r")
+  expect screen.panel("Sound ")[0] == "Sound ◌\u{300}"
+  expect screen.panel("Neighbors")[2].starts_with("◌\u{301} 1 1 ")
+  expect screen.panel("◌\u{300} ~ ◌\u{301}")[1] == "◌\u{301} differs by [+high]"
+
+  expect Screen("s[+tone +high] > [-high]\r").panel("Sounds in")[1..] == ["◌\u{301} → ◌\u{300}"]
 }
 
 // There are marks of each kind, and one with a letter after it. Unicode joins or reorders none.
