@@ -113,10 +113,20 @@ test "case 5: a tone has a name wherever it's a sound by itself" {
 
 // There are marks of each kind, and one with a letter after it. Unicode joins or reorders none.
 const letters: List<Text> = ["ɛ", "क", "音", "ʃʒ"]
-const marks: List<Text> = ["\u{301}", "\u{300}", "\u{941}", "\u{93e}", "\u{20dd}", "\u{304}ŋ"]
+
+const marks: List<Text> = [
+  "\u{301}",
+  "\u{300}",
+  "\u{941}",
+  "\u{93e}",
+  "\u{102c}",
+  "\u{20dd}",
+  "\u{304}ŋ",
+]
+
 const spellings: List<Text> = letters + marks
 
-type Sound = Int where 0 <= it < 10
+type Sound = Int where 0 <= it < 11
 type Columns = Int where 40 <= it <= 120
 
 // A sound in a word, perhaps with a dot before it.
@@ -136,6 +146,7 @@ fn letters_of(word: [Piece], position: Size) -> List<(Text, Bool)> {
     if piece.has_dot { found.push((".", false)) }
     for char in spellings[piece.sound].chars {
       if not is_mark(char) { found.push(("", false)) }
+      if found.is_empty() { found.push(("◌", false)) }
       edit last = found[found.size - 1]
       last.0.push_char(char)
       last.1 = last.1 or at == position
@@ -168,16 +179,105 @@ test "any pair is shown whole, with just the letters of its two sounds picked ou
   columns: Columns,
 ) {
   if first.sound == second.sound { return }
-  start = [Piece { has_dot: false, sound: 0 }] + before
-  words = [start + [first] + after, start + [second] + after]
+  words = [before + [first] + after, before + [second] + after]
   list = "{written(words[0])} one\n{written(words[1])} two"
   screen = Screen("\t{right.repeat(first.sound)}\r", spellings.join("\n"), list, (columns, 50))
 
-  shown = words.map(word => letters_of(word, start.size))
+  shown = words.map(word => letters_of(word, before.size))
   whole = shown.map(word => word.map(letter => letter.0).join(""))
   expect screen.sides() == ["{whole[0]}one", "{whole[1]}two"]
 
   // If the words wrap, the second's sound may be on a higher row than the first's.
   picked = shown.flat_map(word => word.filter(letter => letter.1).map(letter => letter.0))
   expect screen.picked_out().join("").char_list().sorted() == picked.join("").char_list().sorted()
+}
+
+// Returns the words as they should be shown, without the spaces between them.
+fn circled(text: Str) -> Text {
+  unicode.words(text)
+    .map(word => if is_mark(word.char_list()[0]) { "◌{word}" } else { "{word}" })
+    .join("")
+}
+
+// Returns what a panel has below its title, without spaces, so that it doesn't matter how it wraps.
+fn Screen.read(self, title: Str) -> Text { unicode.words(@panel(title)[1..].join("")).join("") }
+
+type Sounds = List<Sound> where 1 <= it.size <= 6
+
+test "every sound and feature that's named can be seen, wherever a line wraps" (
+  drawn: Sounds,
+  columns: Columns,
+) {
+  names = Set<Text>.of(drawn.map(sound => spellings[sound])).keys()
+  (first, all) = (names[0], names.join(" "))
+  sounds = names.map(name => "{name} {all}\n").join("") + "p stop"
+  var screen = Screen("\t ", sounds, "", (columns + 30, 50))
+  expect screen.read("Features")
+    == circled(names.map(name => "{name} {names.size} ").join("") + "stop 1")
+  tiles = names.map(name => (if name == first { "●" } else { "○" }) + circled(name)).join("")
+  expect screen.read("Sounds:").ends_with("{tiles}p{circled("{first}: {all}")}")
+  expect screen.read("Description").ends_with(circled("Marked: {first}"))
+  if names.size > 1 {
+    expect screen.read("Description").contains(circled("extras: {names[1..].join(" ")} They"))
+  }
+
+  screen.press("a\r")
+  expect screen.read("Sound ").ends_with(circled(all))
+
+  screen.press("\x1b")
+  screen.press("s\x15p > {first}\r")
+  expect screen.read("Sounds in") == circled("p → {first}")
+
+  screen = Screen("sp > [-stop]\r", "p stop\nb\n{names.join("\n")}", "", (columns + 20, 50))
+  expect screen.read("Sounds in") == circled("p stays: its candidates are b, {names.join(", ")}")
+}
+
+test "so can every mark of a changed word, and of its meaning" (
+  word: Pieces,
+  meaning: Sounds,
+  columns: Columns,
+) {
+  if word.is_empty() { return }
+  (dotted, plain) = (written(word), written(word).replace(".", ""))
+  said = meaning.map(sound => spellings[sound]).join(" ")
+  list = "{dotted}.p {said}\n{dotted} {said}"
+  screen = Screen("sp > 0\r", spellings.join("\n") + "\np", list, (columns + 20, 50))
+  expect screen.read("Words changed") == circled("{dotted}.p → {plain} {said}")
+  expect screen.read("Groups") == circled("{plain} ← {dotted}.p {said} ← {dotted} {said}")
+}
+
+// What she might type or paste before an item of a change.
+table Gap   | text: Str {
+  space     | " "
+  no_break  | "\u{a0}"
+  tab       | "\t"
+  separator | "\u{2028}"
+  hidden    | " \u{200b}"
+  joiner    | " \u{200d}"
+}
+
+type Items = List<(Gap, Sound)> where it.size <= 6
+
+test "so can every item of a change, in the line, in the list or in a refusal" (
+  indent: Gap?,
+  target: Sound,
+  items: Items,
+  columns: Columns,
+) {
+  context = items.map(((gap, sound)) => gap.text + spellings[sound]).join("")
+  typed = "{indent?.text else ""}{spellings[target]} > 0 / _{context}"
+  var screen = Screen("s", spellings.join("\n"), "", (columns + 40, 50))
+  screen.session.send_event(:paste(typed))
+  screen.press("")
+  marks_typed = typed.char_list().filter(char => is_mark(char))
+  rows = screen.panel("New change").map(row => row.char_list().filter(char => is_mark(char)))
+  expect rows[1] == marks_typed or rows[2..].join([]) == marks_typed
+
+  screen.session.resize((columns, 50))
+  screen.press("\r")
+  change = "1. {spellings[target]} > 0 / _ {items.map(item => spellings[item.1]).join(" ")}"
+  expect screen.read("Changes") == circled(change)
+
+  screen.press("{spellings[target]}x > 0\r")
+  expect screen.read("New change").contains(circled("there's no sound {spellings[target]}x"))
 }

@@ -1,19 +1,25 @@
 // The rules of NOTES.md, worked out the slow and obvious way for a small drawn language. This uses
 // none of the program's code, and has to stay that way.
 pub const feature_names: List<Text> = ["labial", "stop", "voiced", "nasal"]
-const spellings: List<Text> = ["s", "h", "sh", "a", "aa", "t"]
+const spellings: List<Text> = ["s", "h", "sh", "a", "aa", "t", "\u{32a}"]
+const bare_mark = 6
 
 // For each feature, whether a sound has to have it, has to lack it, or neither.
 pub type Wishes = [Bool?; 4]
 
-type DrawnSounds = List<[Bool; 4]> where 1 <= it.size <= 6
-type DrawnSound = Int where 0 <= it < 6
+type DrawnSounds = List<[Bool; 4]> where 1 <= it.size <= 7
+type DrawnSound = Int where 0 <= it < 7
 type DrawnWord = List<DrawnSound> where 1 <= it.size <= 3
 type DrawnWords = List<DrawnWord> where it.size <= 10
 
 pub data Language { sounds: DrawnSounds, drawn_words: DrawnWords }
 
 pub fn spelling(sound: Int) -> Text { spellings[sound] }
+
+// The screen puts a circle under a mark that begins a sound, a word or an item of a change.
+pub fn shown(text: Str) -> Text { " {text}".replace(" \u{32a}", " ◌\u{32a}")[1..] }
+
+pub fn shown_name(sound: Int) -> Text { shown(spelling(sound)) }
 
 pub fn Language.all_sounds(self) -> List<Int> { List.filled_by(@sounds.size, sound => sound) }
 
@@ -101,14 +107,29 @@ pub fn Language.differences(self, opened: Int, other: Int) -> Wishes {
   wishes
 }
 
-pub fn Language.pairs(self, opened: Int, other: Int) -> List<Text> {
-  var found = List<Text>()
+// Returns the sound at this position, with the letter that it's on and the marks that are on it.
+fn picked_out(word: [Int], position: Int) -> Text {
+  var start = position, end = position + 1
+  while start > 0 and word[start] == bare_mark { start -= 1 }
+  while word.get(end) == bare_mark { end += 1 }
+  text = word[start..end].map(sound => spelling(sound)).join("")
+  is_on_second_letter = start < position and spelling(word[start]) is "sh" | "aa"
+  shown(if is_on_second_letter { text[1..] } else { text[..] })
+}
+
+// Returns each pair's row, and what's picked out in it.
+pub fn Language.pairs(self, opened: Int, other: Int) -> List<(Text, Text)> {
+  var found = List<(Text, Text)>()
   words = @words()
   for first in words {
     for second in words {
       if first.size != second.size { continue }
       unlike = List.filled_by(first.size, at => (first[at], second[at])).filter(((a, b)) => a != b)
-      if unlike == [(opened, other)] { found.push("{entry(first)} ~ {entry(second)}") }
+      if unlike != [(opened, other)] { continue }
+      position = List.filled_by(first.size, at => first[at] != second[at]).find(true)
+        else panic("they differ")
+      row = shown("{entry(first)} ~ {entry(second)}")
+      found.push((row, picked_out(first, position) + picked_out(second, position)))
     }
   }
 

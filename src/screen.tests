@@ -5,7 +5,7 @@ import extra/term_ui as ui
 import extra/tui { Frame }
 import ./app { App }
 import ./description { Description }
-import ./model { Change, Language, Wishes, feature_names, notation, spelling, terms }
+import ./model { Change, Language, Wishes, feature_names, notation, shown_name, terms }
 import ./panels
 import ./shortener { Draft, SharedDraft }
 import ./sound_file
@@ -23,7 +23,7 @@ const take_back = "\x12"
 with SharedDraft = Draft.new(), Fs, Disk, FileInfo, FileControl = FakeDisk.new()
 
 type Feature = Int where 0 <= it < 4
-type Position = Int where 0 <= it < 6
+type Position = Int where 0 <= it < 7
 
 type Edit = add(Change) | take_back | save
 type Edits = List<Edit> where it.size <= 5
@@ -97,7 +97,7 @@ fn Trial.described(self) -> Wishes {
   model.all_wishes().first_where(wishes => notation(wishes) == line) else panic("can't read {line}")
 }
 
-fn spellings(sounds: [Int]) -> Text { sounds.map(sound => spelling(sound)).join(" ") }
+fn spellings(sounds: [Int]) -> Text { sounds.map(sound => shown_name(sound)).join(" ") }
 
 fn Trial.check_features(self) {
   rows = List.filled_by(4, feature => {
@@ -121,7 +121,7 @@ fn Trial.check_sounds(self) {
     == if is_narrowed { notation(@chosen) } else { "Choose features to narrow these." }
   tiles = shown.map(sound => {
     mark = if @marked.has(sound) { "●" } else if extras.has(sound) { "○" } else { "" }
-    mark + spelling(sound)
+    mark + shown_name(sound)
   })
 
   expect lines[2]
@@ -161,7 +161,7 @@ fn Trial.go_to_sound(edit self, position: Position) -> Int? {
   at = position % shown.size
   @focus("sounds")
   @press(home + right.repeat(at))
-  line = "{spelling(shown[at])}: {@language.features_of(shown[at]).join(" ")}"
+  line = "{shown_name(shown[at])}: {@language.features_of(shown[at]).join(" ")}"
   expect @panel("Sounds:").last() == line.trim()
   shown[at]
 }
@@ -197,7 +197,7 @@ fn Trial.check_summary(self, opened: Int) {
   counts = @language.neighbors(opened).map(other => (other, @language.pairs(opened, other).size))
   total = counts.sum(((_, count)) => count)
   top = counts.filter(((_, count)) => count > 0).sorted_by(((_, count)) => -count)
-  named = top.first_items(4).map(((other, count)) => "{spelling(other)} ({count})").join(", ")
+  named = top.first_items(4).map(((other, count)) => "{shown_name(other)} ({count})").join(", ")
   summary = if @language.words().is_empty() {
     "No words are loaded, so there are no pairs to find."
   } else if not @language.can_replace(opened) {
@@ -208,7 +208,7 @@ fn Trial.check_summary(self, opened: Int) {
 
   names = @language.features_of(opened)
   features = if names.is_empty() { "It has none of the features." } else { names.join(" ") }
-  expect @panel("Sound ").join(" ") == "Sound {spelling(opened)} {summary} {features}"
+  expect @panel("Sound ").join(" ") == "Sound {shown_name(opened)} {summary} {features}"
 }
 
 fn written(differences: Wishes) -> Text {
@@ -220,7 +220,7 @@ fn Trial.check_neighbors(self, opened: Int) {
   rows = @language.neighbors(opened).map(other => {
     differences = @language.differences(opened, other)
     pairs = @language.pairs(opened, other)
-    "{spelling(other)} {terms(differences).size} {pairs.size} {written(differences)}"
+    "{shown_name(other)} {terms(differences).size} {pairs.size} {written(differences)}"
   })
 
   without_bars = @panel("Neighbors")[2..].map(row => row.replace("■", "").words().list().join(" "))
@@ -228,21 +228,22 @@ fn Trial.check_neighbors(self, opened: Int) {
 }
 
 fn Trial.check_pairs(self, opened: Int, other: Int) {
-  (first, second, pairs) = (spelling(opened), spelling(other), @language.pairs(opened, other))
+  (first, second, pairs) = (shown_name(opened), shown_name(other), @language.pairs(opened, other))
   lines = @panel("{first} ~ ")
   expect lines[0] == "{first} ~ {second}: {pairs.size.with_noun("word pair")}"
   expect lines[1] == "{second} differs by {written(@language.differences(opened, other))}"
   if pairs.is_empty() {
     expect lines[2..] == ["No two words differ only by one {first} in place of {second}."]
   } else {
-    expect lines[2..].sorted() == pairs.sorted()
+    expect lines[2..].sorted() == pairs.map(pair => pair.0).sorted()
   }
 
   picked_out = @frame.runs().flat_map(row => {
     row.filter(run => run.style.underline and run.style.color == :yellow).map(run => run.text)
   })
 
-  expect picked_out.join("") == (first + second).repeat(pairs.size)
+  expect picked_out.chunks(2).map(both => both.join("")).sorted()
+    == pairs.map(pair => pair.1).sorted()
 }
 
 // Looks at the pairs for each neighbor, and then moves to one of them and returns it.
@@ -274,11 +275,12 @@ fn Trial.open(edit self, position: Position, neighbor: Position) {
 
 // Lines are joined, since a long one wraps.
 fn Trial.check_panel(self, title: Str, rest_of_title: Str, lines: [Text]) {
-  expect @panel(title).join(" ") == ([title + rest_of_title] + lines).join(" ")
+  expect @panel(title).join(" ") == model.shown(([title + rest_of_title] + lines).join(" "))
 }
 
 fn Trial.check_changes(self, line: Str) {
-  expect @panel("New change")[1..].join(" ").cut_text("Type TARGET").0.trim() == line
+  expect @panel("New change")[1..].join(" ").cut_text("Type TARGET").0.trim()
+    == model.shown(line).replace(" ◌", " ")
   listed = List.filled_by(@changes.size, at => "{at + 1}. {@language.typed(@changes[at])}")
   @check_panel("Changes: ", "{listed.size}", listed)
 
@@ -424,6 +426,15 @@ test "a language with many pairs agrees too" {
 
 test "so do changes to that language, which make many groups" (edits: Edits) {
   check_steps(dense_language(), [:try_changes(edits), :try_changes([:save])])
+}
+
+test "a bare mark agrees too, first in a word or on a letter" (edits: Edits) {
+  language = Language {
+    sounds: dense_language().sounds + [[false, true, false, true]],
+    drawn_words: [[6, 3], [5, 3], [6, 6], [2, 6], [2, 3], [4, 6], [2, 6, 6], [2, 5, 6], [6]],
+  }
+
+  check_steps(language, [:mark(6, 0), :open(2, 1), :open(6, 1), :try_changes(edits)])
 }
 
 // Drawn languages seldom need more than two.
