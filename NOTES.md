@@ -29,6 +29,10 @@
     try.
 15. A saved file loads with my sounds, and its words have just the sounds that the changes left them.
 16. Saving never alters a file that's already there.
+17. Every sound that the screen names, and every letter and mark of a word or a change that it lists,
+    can be seen, wherever a line wraps.
+18. A dotted circle that the screen adds is only for show. I never have to type it, it's never saved,
+    and it never comes between a letter and its mark.
 
 ## Other rules
 - Lacking a feature counts as a feature: `-voiced` can be chosen, can appear in a description, and
@@ -42,6 +46,12 @@
 - `sh` is one sound, even when `s` and `h` are sounds too, unless it's written `s.h`.
 - A letter such as á needs a sound of its own. A bare tone mark works as a sound only on a letter
   that Unicode has no joined form for, as in `ɛ́`.
+- A sound, a word or an item of a change that begins with a combining mark is shown with the mark on
+  a dotted circle, as in `◌́`. So is a feature's name, unless it's on its sign, and a word of a
+  meaning. A mistake in a file, which is printed before the screen opens, quotes it with no circle.
+- In the line where I type, a mark after a space is on that space. One that's first, and takes no
+  room, is on a circle that stays in view as the line scrolls. If a pasted tab or an invisible
+  character hides a mark, the line is repeated below, "With its marks".
 - Only one shortest description is shown. Among equals the search leans toward `+` features and
   earlier ones, but doesn't promise them.
 - When there are extras, the description is the shortest that adds only those extras.

@@ -1,10 +1,12 @@
 // The Changes screen: a line to type a change in, the list of changes, and what they do.
+import unicode
 import extra/term_ui as ui
 import extra/tui { Run, Style }
 import ./app { App }
 import ./change { Change, Fate }
 import ./effects { Effects, Outcome }
 import ./inventory { Inventory, SoundId }
+import ./legible
 import ./lexicon { Word }
 import ./saving
 import ./word_file
@@ -62,13 +64,33 @@ fn save_text(report: saving.Report) -> Text {
 
 fn line_panel(edit app: App) {
   ui.panel("New change", height: :at_most(7), padding: (1, 0), () => {
-    if ui.text_input("line", edit app.line) { app.add_change() }
+    // The input drops a mark that has nothing to sit on, and a circle in its value would be typed
+    // text. So the line's first marks are drawn beside it, and any others that it drops, below it.
+    ui.row(() => {
+      ui.label(legible.text(split_undrawn(app.line).0))
+      if ui.text_input("line", edit app.line) { app.add_change() }
+    })
+
     if app.refusal is some(reason) {
-      ui.text("Not added: {reason}", refused_style)
+      ui.text("Not added: {legible.text(reason)}", refused_style)
     } else {
       ui.label("Type TARGET > RESULT, or TARGET > RESULT / BEFORE _ AFTER, and press Enter.", muted)
     }
+
+    if hides_a_mark(split_undrawn(app.line).1) {
+      ui.text("With its marks: {unicode.words(legible.text(app.line)).join(" ")}")
+    }
   })
+}
+
+// Splits off whatever takes no room at the start of the text.
+fn split_undrawn(text: Str) -> (Str, Str) {
+  unicode.split_prefix_where(text, char => tui.display_width("{char}") == 0)
+}
+
+// The input drops a mark that follows a tab, another control character or a zero-width space.
+fn hides_a_mark(line: Str) -> Bool {
+  unicode.graphemes(line).any(cluster => not legible.text(split_undrawn(cluster).0).is_empty())
 }
 
 fn changes_panel(app: App) {
@@ -80,10 +102,10 @@ fn changes_panel(app: App) {
   ui.panel("Changes: {count}", width: :fill, padding: (1, 0), () => {
     ui.scroll_list("changes", count, follows_end: true, at => {
       claim any ui.text(line) returned _ {
-        line == signed_decimal(at + 1) + ". " + app.changes[at].line
+        line == signed_decimal(at + 1) + ". " + legible.text(app.changes[at].line)
       }
 
-      ui.text("{at + 1}. {app.changes[at].line}")
+      ui.text("{at + 1}. {legible.text(app.changes[at].line)}")
     })
   })
 }
@@ -109,7 +131,7 @@ fn sounds_panel(app: App, effects: Effects) {
 fn why_no_sounds(inventory: Inventory, last: Change?) -> Text {
   match last?.action {
     none => "There are no changes yet."
-    some(:insert(sound)) => "{inventory.spelling(sound)} is inserted."
+    some(:insert(sound)) => "{inventory.name(sound)} is inserted."
     some(:delete(_) | :replace(_, _)) => "TARGET selects no sound."
   }
 }
@@ -120,14 +142,14 @@ fn fate_row(inventory: Inventory, sound: SoundId, fate: Fate) {
 }
 
 fn fate_text(inventory: Inventory, sound: SoundId, fate: Fate) -> Text {
-  spelling = inventory.spelling(sound)
+  name = inventory.name(sound)
   match fate {
-    :deleted => "{spelling} is deleted"
-    :becomes(other) => "{spelling} → {inventory.spelling(other)}"
-    :fits_already => "{spelling} stays: it fits already"
-    :no_match => "{spelling} stays: no sound matches"
+    :deleted => "{name} is deleted"
+    :becomes(other) => "{name} → {inventory.name(other)}"
+    :fits_already => "{name} stays: it fits already"
+    :no_match => "{name} stays: no sound matches"
     :several(candidates) => {
-      "{spelling} stays: its candidates are {candidates.map(other => inventory.spelling(other)).join(", ")}"
+      "{name} stays: its candidates are {candidates.map(other => inventory.name(other)).join(", ")}"
     }
   }
 }
@@ -151,7 +173,7 @@ fn words_panel(app: App, effects: Effects) {
 fn word_row(app: App, outcome: Outcome) {
   word = app.lexicon.words[outcome.before]
   ui.styled_text([
-    Run { text: "{word.spelling} → " },
+    Run { text: "{legible.text(word.spelling)} → " },
     Run { text: new_spelling(app.inventory, outcome), style: new_style },
     meanings_run(word),
   ])
@@ -177,17 +199,21 @@ fn member_row(app: App, outcome: Outcome, is_first: Bool) {
   word = app.lexicon.words[outcome.before]
   ui.row(() => {
     ui.label("← ", muted, width: :fixed(2))
-    ui.styled_text([Run { text: word.spelling }, meanings_run(word)], width: :fill)
+    ui.styled_text([Run { text: legible.text(word.spelling) }, meanings_run(word)], width: :fill)
   })
 }
 
 fn new_spelling(inventory: Inventory, outcome: Outcome) -> Text {
-  if outcome.after.is_empty() { "∅" } else { word_file.write(outcome.after, inventory) }
+  if outcome.after.is_empty() {
+    "∅"
+  } else {
+    legible.text(word_file.write(outcome.after, inventory))
+  }
 }
 
 fn meanings_run(word: Word) -> Run {
   Run {
-    text: if word.meanings.is_empty() { "" } else { "  {word.meanings.join("; ")}" },
+    text: if word.meanings.is_empty() { "" } else { legible.text("  {word.meanings.join("; ")}") },
     style: muted,
   }
 }

@@ -281,3 +281,16 @@ test "so can every item of a change, in the line, in the list or in a refusal" (
   screen.press("{spellings[target]}x > 0\r")
   expect screen.read("New change").contains(circled("there's no sound {spellings[target]}x"))
 }
+
+test "a mark that the line can't draw is repeated below it, however many line ends were pasted" {
+  screen = Screen("s\x1b[200~p\u{2028}>\u{2028}0 /\u{2028}_\t\u{301}\x1b[201~")
+  expect screen.panel("New change").last() == "With its marks: p > 0 / _ ◌\u{301}"
+  expect Screen("s\u{301} > 0 / _ \u{301}").panel("New change").size == 3
+}
+
+test "the line is edited as it was typed, with no circle or space of the screen's" {
+  var screen = Screen("s > p\x1b[H\u{301}")
+  expect screen.panel("New change")[1] == "◌\u{301} > p"
+  screen.press("\x7f\u{300}\r{save}")
+  expect io.read_text("changed-1.txt").starts_with("# 1. \u{300} > p\n")
+}

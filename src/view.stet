@@ -6,6 +6,7 @@ import ./app { App }
 import ./change_view
 import ./description { Description }
 import ./inventory { Choice, FeatureId, Inventory, SoundId, are_feature_names, reads_as }
+import ./legible
 import ./sound_view
 
 const muted = Style { dim: true }
@@ -65,7 +66,8 @@ fn overview(edit app: App) {
 
 // Leaves room for the border, a sign and a count around the longest name.
 fn features_width(inventory: Inventory) -> Size {
-  max(inventory.features.map(name => unicode.display_width(name)).max() else 0, 8) + 11
+  max(inventory.features.map(name => unicode.display_width(legible.text(name))).max() else 0, 8)
+    + 11
 }
 
 fn features_panel(edit app: App, width: Size) {
@@ -99,8 +101,9 @@ fn feature_row(app: App, feature: FeatureId, shown: [SoundId]) {
     none => Style { dim: count == 0 }
   }
 
+  name = legible.text(app.inventory.features[feature])
   ui.row(gap: 1, () => {
-    ui.label("{choice?.sign() else " "} {app.inventory.features[feature]}", style, width: :fill)
+    ui.label("{choice?.sign() else " "} {name}", style, width: :fill)
     ui.label("{count}", muted)
   })
 }
@@ -133,8 +136,8 @@ fn sounds_panel(edit app: App, width: Size) {
     })
 
     if app.sound_at_cursor() is some(sound) {
-      features = app.inventory.feature_names(sound).join(" ")
-      ui.column(height: :at_most(3), () => ui.text("{app.inventory.spelling(sound)}: {features}"))
+      features = legible.text(app.inventory.feature_names(sound).join(" "))
+      ui.column(height: :at_most(3), () => ui.text("{app.inventory.name(sound)}: {features}"))
       if ui.is_pressed(:char(' '), help: "mark") { app.toggle_mark(sound) }
       if ui.is_pressed(:enter, help: "open") { app.open(sound) }
     } else {
@@ -154,23 +157,23 @@ fn sound_tile(app: App, sound: SoundId) {
       " "
     }
 
-    tile == mark + app.inventory.sounds[sound].spelling
+    tile == mark + legible.text(app.inventory.sounds[sound].spelling)
   }
 
-  spelling = app.inventory.spelling(sound)
+  name = app.inventory.name(sound)
   if app.is_marked(sound) {
-    ui.label("●{spelling}", marked_style)
+    ui.label("●{name}", marked_style)
   } else if app.is_extra(sound) {
-    ui.label("○{spelling}", extra_style)
+    ui.label("○{name}", extra_style)
   } else {
-    ui.label(" {spelling}")
+    ui.label(" {name}")
   }
 }
 
 // Returns how many of the widest sound fit across a panel.
 fn tiles_across(inventory: Inventory, panel_width: Size) -> ui.GridColumns {
-  // The border, padding and scrollbar take 5 columns, and each tile has 3 around its spelling.
-  ((panel_width - 5) / (inventory.spelling_width() + 3)).clamp(1, 12)
+  // The border, padding and scrollbar take 5 columns, and each tile has 3 around its name.
+  ((panel_width - 5) / (inventory.name_width() + 3)).clamp(1, 12)
 }
 
 fn description_panel(app: App) {
@@ -213,7 +216,7 @@ spec fn verdict(current: Description) -> [u8] {
 spec fn listed(inventory: Inventory, sounds: [SoundId]) -> [u8] {
   sounds
     .map(sound => if sound < inventory.sounds.size {
-      inventory.sounds[sound].spelling.bytes
+      legible.text(inventory.sounds[sound].spelling).bytes
     } else {
       []
     })
@@ -259,15 +262,15 @@ fn description_text(inventory: Inventory, current: Description) {
 
   ui.text(inventory.notation(current.choices), Style { bold: true })
   if not current.extras.is_empty() {
-    ui.text("○ Unavoidable extras: {spellings(inventory, current.extras)}", extra_style)
+    ui.text("○ Unavoidable extras: {names(inventory, current.extras)}", extra_style)
     ui.text(why_extras, muted)
   }
 
-  ui.text("● Marked: {spellings(inventory, current.marked)}", marked_style)
+  ui.text("● Marked: {names(inventory, current.marked)}", marked_style)
 }
 
-fn spellings(inventory: Inventory, sounds: [SoundId]) -> Text {
+fn names(inventory: Inventory, sounds: [SoundId]) -> Text {
   claim result == listed(inventory, sounds)
 
-  sounds.map(sound => inventory.spelling(sound)).join(" ")
+  sounds.map(sound => inventory.name(sound)).join(" ")
 }
