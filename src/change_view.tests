@@ -299,6 +299,23 @@ test "saving, case 6: the folder can't be written to" {
   expect screen.notice() == "Saved as changed-1.txt."
 }
 
+test "meanings keep their joiners when they're saved, and when they're saved again" {
+  (want, farmer) = ("می\u{200c}خواهم", "\u{1f469}\u{200d}\u{1f33e} farmer")
+  breath = "\u{2764}\u{fe0f} breath"
+  _ = Screen("sh > 0\r{save}", "pala {want}\nsahu {farmer}\nh {breath}")
+  first = io.read_text("changed-1.txt")
+  expect first == "# 1. h > 0\npala {want}\nsau {farmer}\n# h → ∅ {breath}\n"
+
+  _ = Screen("sp > b\r{save}", first)
+  expect io.read_text("changed-2.txt") == "# 1. p > b\nbala {want}\nsau {farmer}\n"
+}
+
+test "other invisible characters aren't saved, and don't hide a comment" {
+  words = "\u{feff}pa\u{ad}la leaf\npim\u{200b} \u{200b}drop\npin \u{200b}# check\nping \u{200c}"
+  _ = Screen("sp > b\r{save}", words)
+  expect io.read_text("changed-1.txt") == "# 1. p > b\nbala leaf\nbim drop\nbin\nbing\n"
+}
+
 test "it says how many words had no sounds left" {
   expect Screen("sh > 0\r{save}", "h breath\nh sigh\nhh\nha").notice()
     == "Saved as changed-1.txt. 2 words with no sounds left went into comments."
