@@ -1,3 +1,4 @@
+import unicode
 import ./change_line
 import ./sound_file
 
@@ -75,4 +76,55 @@ test "the list loads with her sounds, and has just the words and meanings that w
   loaded = word_file.parse(written(typed, words, sounds), language)
   expect loaded.words.map((after, word) => (after, word.meanings))
     == expected.map((after, all) => (after, all.keys()))
+}
+
+// A part of a meaning as she typed it, and as it should be saved.
+table Part     | typed: Str  | saved: Str {
+  letter       | "خ"         | "خ"
+  emoji        | "\u{1f469}" | "\u{1f469}"
+  added_accent | "e\u{301}"  | "\u{e9}"
+  with_hash    | "C#"        | "C#"
+  space        | " "         | " "
+  no_break     | "\u{a0}"    | "\u{a0}"
+}
+
+table Invisible | text: Str {
+  non_joiner    | "\u{200c}"
+  joiner        | "\u{200d}"
+  as_emoji      | "\u{fe0f}"
+  soft_hyphen   | "\u{ad}"
+  zero_width    | "\u{200b}"
+  right_to_left | "\u{200f}"
+  tag           | "\u{e0067}"
+}
+
+type Invisibles = List<Invisible> where it.size <= 2
+type Meaning = List<(Part, Invisibles)> where it.size <= 5
+
+fn joined(run: [Invisible]) -> Text { run.map(invisible => invisible.text).join("") }
+
+test "each meaning is saved as she spelled it, whether its word changes, stays or is lost" (
+  drawn: List<Meaning>,
+  stray: Invisibles,
+  has_comment: Bool,
+) {
+  var lines_typed = List<Text>(), expected = List<Text>()
+  for parts in drawn {
+    var typed = joined(stray), saved = ""
+    for (part, run) in parts {
+      typed.add(part.typed + joined(run))
+      saved.add(if part is :space | :no_break { "{part.saved}" } else { part.saved + joined(run) })
+    }
+
+    lines_typed.push(if has_comment { "{typed} {joined(stray)}# a note" } else { typed })
+    if not unicode.trim(saved).is_empty() { expected.push_unique(" {unicode.trim(saved)}") }
+  }
+
+  if expected.is_empty() { expected.push("") }
+  for (word, start) in [("ha", "a"), ("pa", "pa"), ("h", "# h → ∅")] {
+    spelled = "{joined(stray)}{word}{joined(stray)}"
+    list = lines_typed.map(meaning => "\n{spelled} {meaning}").join("")
+    expect written(["h > 0"], word + list)
+      == "# 1. h > 0\n" + expected.map(meaning => "{start}{meaning}\n").join("")
+  }
 }

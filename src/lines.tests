@@ -8,15 +8,21 @@ table Piece      | char: Char {
   lf             | '\n'
   cr             | '\r'
   separator      | '\u{2028}'
+  joiner         | '\u{200d}'
 }
 
 // Goes through the text once, a character at a time.
 fn expected_entries(pieces: [Piece]) -> List<Entry> {
   var found = List<Entry>(), line_number = 1, is_comment = false, spaces = ""
   for at, piece in pieces {
-    follows_text = at > 0 and pieces[at - 1] is :letter | :other_letter | :comma | :hash
+    previous = pieces[..at].last_where(earlier => earlier is not :joiner) else :lf
+    follows_text = previous is :letter | :other_letter | :comma | :hash
     match piece {
-      :lf if at > 0 and pieces[at - 1] is :cr => {}
+      :joiner => if follows_text and not is_comment {
+        edit entry = found[found.size - 1]
+        if not entry.rest.is_empty() { entry.rest.push_char(piece.char) }
+      }
+      :lf if previous is :cr => {}
       :lf | :cr | :separator => (line_number, is_comment) = (line_number + 1, false)
       :hash if not follows_text => is_comment = true
       :space | :no_break_space => spaces.push_char(piece.char)
@@ -54,7 +60,7 @@ fn invisible(pick: u16) -> Char {
   Char.of(u32(first + pick / count % (last - first + 1))) else panic("it's a character")
 }
 
-test "files that look the same have the same entries" (drawn: List<(Piece, Bool, u16?)>) {
+test "files that look the same have entries that look the same" (drawn: List<(Piece, Bool, u16?)>) {
   var plain = "", with_invisibles = ""
   for (piece, has_accent, pick) in drawn {
     accent = if has_accent { "\u{303}" } else { "" }
@@ -63,5 +69,10 @@ test "files that look the same have the same entries" (drawn: List<(Piece, Bool,
     with_invisibles.add("{hidden}{piece.char}{hidden}{accent}")
   }
 
-  expect entries(with_invisibles) == entries(plain)
+  expect as_seen(entries(with_invisibles)) == as_seen(entries(plain))
+}
+
+// What follows the first word may be a meaning, which keeps some invisible characters.
+fn as_seen(found: [Entry]) -> List<Entry> {
+  found.map(entry => Entry { ..entry, rest: normalized(entry.rest) })
 }

@@ -261,3 +261,11 @@ test "anywhere in a file, a semicolon does just what a comma does" (pieces: List
   expect bad_lines == mistakes(with_commas).map(mistake => mistake.cut(':').0.to_int())
   if bad_lines.is_empty() { expect parse(text) == parse(with_commas) }
 }
+
+test "invisible characters count for nothing, wherever they are among the sounds" (
+  drawn: List<DrawnSound>,
+  layout: FileLayout,
+) {
+  text = file_of(corrected(drawn), layout).0
+  expect parse(text.char_list().map(char => "{char}\u{200d}").join("")) == parse(text)
+}
