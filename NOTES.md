@@ -1,10 +1,7 @@
 # Notes
 
 ## Open questions about the spec
-- **How should a word with no sounds left be saved?** The screen shows `∅`, but a word list can't
-  hold an empty word, so that line would break rule 15, and leaving it out would break rule 7. For
-  now it's a comment in the word's place, as in `# h → ∅ breath`, and the screen says how many words
-  are. If no word has a sound left, there are no words to save.
+None.
 
 ## Rules that must always hold
 1. The features that I choose show me exactly the sounds that fit all of them.
@@ -33,6 +30,7 @@
     can be seen, wherever a line wraps.
 18. A dotted circle that the screen adds is only for show. I never have to type it, it's never saved,
     and it never comes between a letter and its mark.
+19. A saved meaning has every letter, mark and joiner that I spelled it with.
 
 ## Other rules
 - Lacking a feature counts as a feature: `-voiced` can be chosen, can appear in a description, and
@@ -63,7 +61,13 @@
 - A line ends at LF, CR LF, a lone CR, or any of Unicode's other line ends (VT, FF, NEL, LS, PS).
 - Capitals are different letters. An accented letter is the same however it was typed.
 - Invisible characters, such as byte-order marks, zero-width spaces and joiners, and soft hyphens,
-  are ignored wherever they are, even in a meaning.
+  are ignored, except that a meaning keeps each run of them that comes directly after one of its
+  visible characters. White space isn't visible. None affects where a word, a meaning or a comment
+  begins.
+- Meanings that differ only in those are different meanings. The screen doesn't show them, so it may
+  seem to list a meaning twice.
+- An invisible character between a meaning's letter and its accent stays there, so those two aren't
+  joined.
 - The minus before a feature may also be −, –, — or a word processor's hyphen (U+2010, U+2011).
 - A sound's spelling can't contain a space, a dot, a comma, a semicolon or `#`. It can have a colon.
 - Words with the same sounds are one word, with the first one's spelling and all of their meanings.
@@ -91,8 +95,8 @@
   in `[+vowel]_`. A `_` between brackets or in a sound's spelling doesn't count.
 - A save takes the lowest number whose name is free. A folder or a link takes a name too.
 - A change is saved as it was typed, but any line end in it, such as a pasted LS, becomes a space.
-- A saved file has no invisible characters, has its accents in their joined form, and ends each line
-  with LF.
+- A saved file has no invisible characters but those that its meanings keep, has its accents in
+  their joined form, and ends each line with LF.
 - Words that end up alike keep their own lines in a saved file, even if those are the same.
 - What the screen says about a save stays until the next save, until a change is added or taken
   back, or until the Changes screen is left.

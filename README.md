@@ -69,7 +69,8 @@ name is taken, and so on. The screen names it. To see the later language's pairs
 
 The file begins with the changes, as comments. Then come your words in their order, with a line for
 each meaning. A changed word is written as it is on the screen, and an unchanged one as you wrote
-it. Your comments aren't copied.
+it. A meaning keeps the invisible characters that it's spelled with, such as the joiners in Persian
+and in emoji, though the screen leaves them out. Your comments aren't copied.
 
     # 1. h > 0
     asu smoke
@@ -78,9 +79,12 @@ it. Your comments aren't copied.
     # h → ∅ breath
 
 A word list can't hold a word with no sounds left, so such a word becomes a comment, as in that last
-line, and the screen says how many did. If there are no changes or no words, or no word has a sound
-left, or the file can't be written, the screen says so and there's no file. If the disk reports an
-error at the last moment, the screen says "Perhaps not saved", and the whole file may be there.
+line, and the screen says how many did. Like any comment, it isn't copied if you start on that file
+and save again.
+
+If there are no changes or no words, or no word has a sound left, or the file can't be written, the
+screen says so and there's no file. If the disk reports an error at the last moment, the screen says
+"Perhaps not saved", and the whole file may be there.
 
 A file that's already there is never altered. The limits in package.stet let the program write only
 `changed-*.txt`. Each is written under a hidden name and then renamed, so a crash may leave that

@@ -128,3 +128,8 @@ test "each meaning is saved as she spelled it, whether its word changes, stays o
       == "# 1. h > 0\n" + expected.map(meaning => "{start}{meaning}\n").join("")
   }
 }
+
+test "a joiner stays between a meaning's letter and its accent, but not a word's" {
+  expect written(["p > b"], "pe\u{200c}\u{301} e\u{200c}\u{301}", "p\nb\né").lines()[1]
+    == "bé e\u{200c}\u{301}"
+}

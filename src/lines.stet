@@ -1,7 +1,8 @@
 // Finds the entries in a file that has one on each line.
 import unicode
 
-// A line that isn't blank or a comment.
+// A line that isn't blank or a comment. `rest` keeps the invisible characters that follow its
+// visible ones, since a meaning may be spelled with them.
 pub data Entry { line_number: Int, first_word: Text, rest: Text }
 
 // What's wrong with one line.
@@ -19,8 +20,24 @@ const other_line_ends = ["\r\n", "\r", "\u{b}", "\u{c}", "\u{85}", "\u{2028}", "
 // Returns the text with LF for every line end, no invisible characters such as byte-order marks,
 // and each accented letter in one form, however it was typed.
 pub fn normalized(text: Str) -> Text {
-  visible = unicode.split_where(text, char => unicode.is_default_ignorable(char)).join("")
-  var normal = unicode.nfc(visible)
+  in_one_form(unicode.split_where(text, char => unicode.is_default_ignorable(char)).join(""))
+}
+
+// Does the same, but keeps each run of invisible characters that directly follows a visible one.
+// Those can't affect where a line, a word or a comment begins.
+fn as_spelled(text: Str) -> Text {
+  var kept = "", follows_space = true
+  for char in text.chars {
+    if follows_space and unicode.is_default_ignorable(char) { continue }
+    kept.push_char(char)
+    follows_space = char.is_space()
+  }
+
+  in_one_form(kept)
+}
+
+fn in_one_form(text: Str) -> Text {
+  var normal = unicode.nfc(text)
   for line_end in other_line_ends { normal = normal.replace(line_end, "\n") }
   normal
 }
@@ -41,7 +58,7 @@ fn before_comment(line: Str) -> Str {
 
 // Returns an entry for each line that isn't blank or a comment.
 pub fn entries(text: Str) -> List<Entry> {
-  spec lines = normalized(text).lines()
+  spec lines = as_spelled(text).lines()
   claim every index, line in lines {
     content(line).is_empty() or result.has(Entry.of(index + 1, content(line)))
   }
@@ -55,8 +72,10 @@ pub fn entries(text: Str) -> List<Entry> {
   claim every at in 1..result.size { result[at - 1].line_number < result[at].line_number }
 
   var found = List<Entry>()
-  normal = normalized(text)
-  for index, line in normal.lines() {
+  spelled = as_spelled(text)
+  for index, line in spelled.lines() {
+    invariant every entry in found { entry.line_number <= index }
+
     written = content(line)
     if not written.is_empty() { found.push(Entry.of(index + 1, written)) }
   }
@@ -66,7 +85,7 @@ pub fn entries(text: Str) -> List<Entry> {
 
 fn Entry.of(line_number: Int, written: Str) -> Entry {
   (first_word, rest) = unicode.split_prefix_where(written, char => not char.is_space())
-  Entry { line_number, first_word, rest: unicode.trim(rest) }
+  Entry { line_number, first_word: normalized(first_word), rest: unicode.trim(rest) }
 }
 
 pub fn Entry.mistake(self, bad: BadLine) -> Mistake {

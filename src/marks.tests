@@ -294,3 +294,9 @@ test "the line is edited as it was typed, with no circle or space of the screen'
   screen.press("\x7f\u{300}\r{save}")
   expect io.read_text("changed-1.txt").starts_with("# 1. \u{300} > p\n")
 }
+
+test "an invisible character in a meaning doesn't hide the mark after it" {
+  words = "pɛ ɛ\u{200b}\u{301}\npɔ"
+  expect Screen("\t{right}\r", words: words).pairs() == ["pɛ ɛ\u{301} ~ pɔ"]
+  expect Screen("sp > 0\r", words: words).panel("Words changed")[1] == "pɛ → ɛ ɛ\u{301}"
+}

@@ -146,7 +146,7 @@ fn parse_sound(entry: Entry, is_repeat: Bool, edit feature_ids: Map<Text, Featur
 }
 
 pub fn feature_words(text: Str) -> List<Text> {
-  unicode.words(text.replace(",", " ").replace(";", " ")).map(word => copy word)
+  unicode.words(lines.normalized(text).replace(",", " ").replace(";", " ")).map(word => copy word)
 }
 
 // Gives the next id to each feature that hasn't been seen before.
