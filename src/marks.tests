@@ -300,3 +300,16 @@ test "an invisible character in a meaning doesn't hide the mark after it" {
   expect Screen("\t{right}\r", words: words).pairs() == ["pɛ ɛ\u{301} ~ pɔ"]
   expect Screen("sp > 0\r", words: words).panel("Words changed")[1] == "pɛ → ɛ ɛ\u{301}"
 }
+
+// These are letters, but take no room, since they're drawn inside their syllable.
+test "a Hangul vowel or final consonant can be seen, in its syllable or by itself" {
+  screen = Screen(
+    "\t{end}\r",
+    "\u{1100}\n\u{1176} vowel\n\u{1177} vowel",
+    "\u{1100}\u{1176}\n\u{1100}\u{1177}",
+  )
+  expect screen.picked_out() == ["\u{1100}\u{1177}", "\u{1100}\u{1176}"]
+  expect screen.panel("Neighbors")[2].starts_with("\u{115f}\u{1176} 0 1 ")
+  expect Screen("s\u{11a8} > 0\r", "\u{11a8}", "").panel("Sounds in")[1]
+    == "\u{115f}\u{1160}\u{11a8} is deleted"
+}
