@@ -313,3 +313,18 @@ test "a Hangul vowel or final consonant can be seen, in its syllable or by itsel
   expect Screen("s\u{11a8} > 0\r", "\u{11a8}", "").panel("Sounds in")[1]
     == "\u{115f}\u{1160}\u{11a8} is deleted"
 }
+
+test "so can each letter or mark in Unicode that takes no room" {
+  ranges = unicode.category_ranges(each("L", "M")) else panic("Unicode has letters and marks")
+  for range in ranges.chunks(2) {
+    for code in range[0]..=range[1] {
+      char = Char.of(u32(code)) else panic("it's a character")
+      if unicode.char_width(char) > 0 or unicode.is_default_ignorable(char) { continue }
+      sound = unicode.nfc("{char}")
+      screen = Screen("\t\r", "ɛ\n{sound} tone", "ɛɛ\nɛ{sound}", (40, 20))
+
+      // It's once each in the title, before "differs by" and in the pair.
+      expect screen.panel("ɛ ~ ").map(row => row.count(sound)) == [1, 1, 1]
+    }
+  }
+}
