@@ -47,6 +47,7 @@ None.
 - A sound, a word or an item of a change that begins with a combining mark is shown with the mark on
   a dotted circle, as in `◌́`. So is a feature's name, unless it's on its sign, and a word of a
   meaning. A mistake in a file, which is printed before the screen opens, quotes it with no circle.
+- A Hangul vowel or final consonant that's outside a syllable is shown on Hangul's blank fillers.
 - In the line where I type, a mark after a space is on that space. One that's first, and takes no
   room, is on a circle that stays in view as the line scrolls. If a pasted tab or an invisible
   character hides a mark, the line is repeated below, "With its marks".
