@@ -108,6 +108,24 @@ def many_words():
         program.quit()
 
 
+def many_words_with_marks():
+    acute, grave, want = "\u0301", "\u0300", "می\u200cخواهم"
+    sounds = [f"{letter} consonant" for letter in "ptkmnsl"] + ["ɛ vowel", "ɔ vowel back"]
+    sounds += [f"{acute} tone high", f"{grave} tone"]
+    syllables = [c + v + tone for c in "ptkmnsl" for v in "ɛɔ" for tone in [acute, grave]]
+    stems = sorted({"".join(random.choices(syllables, k=4)) for _ in range(80_000)})
+    lines = [f"{stem}pɛ{tone} {want}" for stem in stems for tone in [acute, grave]]
+    with Program(sounds, lines) as program:
+        program.expect("", f"◌{acute} ◌{grave}")
+        program.expect("\t\x1b[F\r", f"◌{acute} differs by [+high]")
+        program.expect("\x0c", f"~ {stems[0]}pɛ{acute}")
+        program.expect("\x1b", "Features")
+        program.expect(f"s{acute} > {grave}\x0c", f"◌{acute} > {grave}")
+        program.expect("\r\x0c", f"1. ◌{acute} > ◌{grave}")
+        saved = program.save("changed-1.txt")
+        assert saved == [f"# 1. {acute} > {grave}"] + [line.replace(acute, grave) for line in lines]
+
+
 def a_search_that_would_take_hours():
     with Program(arbitrary_sounds([f"s{n}" for n in range(3000)], 300), []) as program:
         program.expect("", "Sounds: 3000 of 3000")
@@ -180,6 +198,7 @@ def many_names_that_are_taken():
 
 random.seed(1)
 many_words()
+many_words_with_marks()
 a_search_that_would_take_hours()
 the_ends_of_long_lists()
 twenty_changes(20_000)
