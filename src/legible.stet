@@ -5,6 +5,9 @@ import unicode
 // Returns the text with no invisible characters, and with a stand-in for the letter of each mark
 // that has none. This is only for show, and is never saved or read back.
 pub fn text(written: Str) -> Text {
+  // Every sound and feature is measured for each frame, and most are plain.
+  if written.is_ascii() { return written }
+
   var shown = "", previous = ' '
   for char in written.chars {
     if unicode.is_default_ignorable(char) { continue }

@@ -19,12 +19,10 @@ const other_line_ends = ["\r\n", "\r", "\u{b}", "\u{c}", "\u{85}", "\u{2028}", "
 
 // Returns the text with LF for every line end, no invisible characters such as byte-order marks,
 // and each accented letter in one form, however it was typed.
-pub fn normalized(text: Str) -> Text {
-  in_one_form(unicode.split_where(text, char => unicode.is_default_ignorable(char)).join(""))
-}
+pub fn normalized(text: Str) -> Text { in_one_form(without_invisibles(text)) }
 
-// Does the same, but keeps each run of invisible characters that directly follows a visible one.
-// Those can't affect where a line, a word or a comment begins.
+// Normalizes the text, but keeps each run of invisible characters that directly follows a visible
+// one. Those can't affect where a line, a word or a comment begins.
 fn as_spelled(text: Str) -> Text {
   var kept = "", follows_space = true
   for char in text.chars {
@@ -34,6 +32,10 @@ fn as_spelled(text: Str) -> Text {
   }
 
   in_one_form(kept)
+}
+
+fn without_invisibles(text: Str) -> Text {
+  unicode.split_where(text, char => unicode.is_default_ignorable(char)).join("")
 }
 
 fn in_one_form(text: Str) -> Text {
@@ -85,7 +87,8 @@ pub fn entries(text: Str) -> List<Entry> {
 
 fn Entry.of(line_number: Int, written: Str) -> Entry {
   (first_word, rest) = unicode.split_prefix_where(written, char => not char.is_space())
-  Entry { line_number, first_word: normalized(first_word), rest: unicode.trim(rest) }
+  visible = unicode.nfc(without_invisibles(first_word))
+  Entry { line_number, first_word: visible, rest: unicode.trim(rest) }
 }
 
 pub fn Entry.mistake(self, bad: BadLine) -> Mistake {
