@@ -29,6 +29,10 @@ The number beside a feature is how many of the sounds shown have it. ● is a ma
 an extra. A neighbor's row may be cut short, so the bottom panel has the selected neighbor's
 differences in full, above its pairs. Press Tab, and then the arrows scroll that panel.
 
+A sound may be a bare combining mark, such as the tone in `ɛ́`. Where it has no letter, the screen
+puts it on a dotted circle, as in `◌́`. That's only for show: you type the mark alone, and the circle
+is never saved. In a pair, such a sound is picked out together with its letter.
+
 ## Changes
 Press `s`, type a change, and press Enter to add it to the list. If sounds are marked, the line
 starts with their description. A change is `TARGET > RESULT`, or `TARGET > RESULT / BEFORE _ AFTER`,
@@ -172,9 +176,9 @@ tested, and so is how an answer is shown, apart from what's under "The screen".
 - Saving uses the language and the list as they are now, and alters neither them nor the line.
 
 **The screen.** These proofs stop where text is handed to the terminal library, which lays it out,
-scrolls it and cuts off a row that's too long. So they don't promise that every letter appears, and
-one kind doesn't: a sound that's a bare mark, such as the tone in `ɛ́`, can be missing from pairs,
-neighbors and a change's sounds (see REVIEWS.md). Listing `ɛ́` as a sound of its own avoids that.
+scrolls it and cuts off a row that's too long. They also take on trust the step that puts a bare
+mark on its circle, which every name goes through. So that each letter and mark appears is only
+tested.
 - A notation such as `[+labial -voiced]` has just the features that it was written from.
 - The Description panel is given the current description, its true number of features, the marked
   sounds and every extra. It says "Exact" only if there are no extras, and "the fewest possible"
@@ -198,9 +202,9 @@ neighbors and a change's sounds (see REVIEWS.md). Listing `ɛ́` as a sound of i
 
 ## What's only tested
 - Cutting a file into lines, comments and words, and so which `#` begins a comment, and that commas
-  and semicolons separate features. Also ignoring invisible characters, and treating an accent the
-  same however it was typed. This is compared with a plain scan, and with drawn files in many
-  layouts.
+  and semicolons separate features. Also which invisible characters are ignored and which a meaning
+  keeps, and treating an accent the same however it was typed. This is compared with a plain scan,
+  and with drawn files in many layouts.
 - The order of features and meanings, that words which sound alike keep the first spelling, and the
   wording of mistakes.
 - Reading a typed change, and which lines are refused.
@@ -209,14 +213,19 @@ neighbors and a change's sounds (see REVIEWS.md). Listing `ɛ́` as a sound of i
 - The order of changed words and of groups, the number of groups, and the text of each row for a
   sound, a word or a group.
 - A saved file's name, comments, meanings, spellings and order, which are compared with the slow
-  model, and what the screen says about a save.
+  model, and what the screen says about a save. Drawn meanings with invisible characters are
+  compared with what was typed.
 - That a save leaves the whole file or none, on a simulated disk that fills up, fails or loses
   power, and with three saves at once.
 - Opening the files, passing on what they held, exit codes, and putting the terminal back.
 - Which key does what, and the rest of the screen: that the bottom panel follows the selected
   neighbor, the counts, the summary, the words of a pair and the letters picked out. After each step
   of a drawn session, the panels are compared with a slow model of the rules (src/screen.tests).
-  That uses up to 6 sounds, 4 features, 10 words and 3 changes, on a screen where they all fit.
+  That uses up to 7 sounds, 4 features, 10 words and 3 changes, on a screen where they all fit.
+- That marks can be seen, wherever a line wraps (src/marks.tests). That draws sounds, features,
+  words, meanings and changes with marks of each kind, at many widths, and tries each letter or mark
+  in Unicode that takes no room. The terminal library draws at most 15 marks on one letter, and
+  can't draw a few format characters that are neither letters nor marks, such as U+0600.
 - That the keys reach every feature, sound, neighbor, difference and pair on an 80 by 24 screen
   (src/reach.tests). That walks through 100 features, 100 sounds, 99 neighbors, 1,000 differences
   and 75 pairs. Clicks and other screen sizes are tried mainly for crashes.
