@@ -50,6 +50,8 @@ pub fn parse(text: Str, inventory: Inventory) -> Lexicon {
 
     invariant are_from(words, entries, inventory)
     invariant mistakes.map(mistake => mistake.line_number) == bad_lines(entries[..at], inventory)
+
+    // This is why a list loads exactly when all of its words can be read.
     invariant mistakes.is_empty()
       == every earlier in entries[..at] { is_word(earlier.first_word, inventory) }
 
