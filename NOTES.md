@@ -1,7 +1,9 @@
 # Notes
 
 ## Open questions about the spec
-None.
+- **Should a spelling that the terminal library can't draw be refused?** It draws at most 15 marks
+  on one letter, and leaves out a few format characters, such as U+0600. Those fall short of
+  rule 17. For now they load and are saved in full, since refusing them would add a limit.
 
 ## Rules that must always hold
 1. The features that I choose show me exactly the sounds that fit all of them.
