@@ -1,44 +1,37 @@
 # Notes
 
-## Open questions about the spec
-- **Should a spelling that the terminal library can't draw be refused?** It draws at most 15 marks
-  on one letter, and leaves out a few format characters, such as U+0600. Those fall short of
-  rule 17. For now they load and are saved in full, since refusing them would add a limit.
-
 ## Rules that must always hold
 1. The features that I choose show me exactly the sounds that fit all of them.
 2. A description selects every sound that I marked. Any other sound that it selects is named as an
    extra, and no description of my sounds could have left that one out.
 3. When a description is called the shortest, none with fewer features does the same job.
 4. A sound spelled with two letters counts as one sound.
-5. The two words of a listed pair differ in exactly one position, and no such pair is missing.
+5. The two words of a listed pair differ in exactly one position, and no such pair is missing. An
+   added sound makes no pair, so `pa` and `pan` aren't one.
 6. A sound's neighbors are listed nearest first.
-7. No sound or word in my files is silently dropped.
-8. A semicolon or a `#` is read by the rules under Files in README.md, or its line is refused. Only
-   a comment is ever skipped.
-9. I can reach every sound, neighbor, difference and pair on an 80 by 24 screen.
-10. A change alters every place that it describes and no other, and only ever gives sounds that I
-    have.
-11. Words are shown as sounding alike exactly when they end up with the same sounds.
-12. I can reach every change, sound, word and group on the Changes screen, and read each in full, on
-    an 80 by 24 screen.
-13. A new word is written so that my word list would read it as just its sounds, with no dot that it
-    could do without.
-14. The other screens show the language as loaded, with my marks and choices, whatever changes I
-    try.
-15. A saved file loads with my sounds, and its words have just the sounds that the changes left them.
-16. Saving never alters a file that's already there.
-17. Every sound that the screen names, and every letter and mark of a word or a change that it lists,
-    can be seen, wherever a line wraps.
-18. A dotted circle that the screen adds is only for show. I never have to type it, it's never saved,
-    and it never comes between a letter and its mark.
-19. A saved meaning has every letter, mark and joiner that I spelled it with.
+7. No sound or word in my files is silently dropped, and only a comment is ever skipped. A semicolon
+   or a `#` is read by the rules under Files in README.md, or its line is refused.
+8. A change alters every place that it describes and no other, and only ever gives sounds that I
+   have.
+9. Words are shown as sounding alike exactly when they end up with the same sounds.
+10. The changes that I try never affect the language, the marks or the choices on the other screens.
+11. A new word is written so that my word list would read it as just its sounds, with no dot that it
+    could do without. A saved file loads with my sounds, and its words have just the sounds that the
+    changes left them.
+12. A saved meaning has every letter, mark and joiner that I spelled it with.
+13. Saving never alters a file that's already there.
+14. On an 80 by 24 screen I can reach every sound, neighbor, difference and pair. I can also reach
+    every change, sound, word and group on the Changes screen, and read each of those in full.
+15. Every sound that the screen names, and every letter and mark of a word or a change that it
+    lists, can be seen, wherever a line wraps. The exception is a spelling that the terminal library
+    can't draw in full, which still loads and is saved in full.
+16. A dotted circle that the screen adds is only for show. I never have to type it, it's never
+    saved, and it never comes between a letter and its mark.
 
 ## Other rules
 - Lacking a feature counts as a feature: `-voiced` can be chosen, can appear in a description, and
   counts as one feature there. A sound lacks every feature that its line doesn't give it. There is
   no third, "unspecified" value.
-- A pair is one sound in place of another, never a sound added. So `pa` and `pan` aren't a pair.
 - With no pairs for p and b, their panel says "No two words differ only by one p in place of b."
 - In a pair, a sound that shares a letter with another is picked out as that letter with all of its
   marks. A mark that I wrote after a dot is on the dot. Each letter of a conjunct such as `स्त`
