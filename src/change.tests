@@ -1,11 +1,10 @@
 import ./change_line
+import ./example
 import ./sound_file
-
-const example_sounds: Str = embed "../example/sounds.txt"
 
 // The word has spaces between its sounds, and so has the result.
 fn after(line: Str, word: Str) -> Text {
-  language = sound_file.parse(example_sounds)
+  language = sound_file.parse(example.sounds)
   spellings = language.sounds.map(sound => sound.spelling)
   sounds: List<SoundId> = word.words().map(name => spellings.find(name) else panic("no {name}"))
   changed = change_line.parse(line, language).apply(language, [sounds])

@@ -1,4 +1,4 @@
-const example_sounds: Str = embed "../example/sounds.txt"
+import ./example
 
 fn shown(item: Item, language: Inventory) -> Text {
   match item {
@@ -24,7 +24,7 @@ fn read_with(sounds: Str, line: Str) -> Text {
   words.join(" ")
 }
 
-fn read_line(line: Str) -> Text { read_with(example_sounds, line) }
+fn read_line(line: Str) -> Text { read_with(example.sounds, line) }
 
 test read_line {
   "ch > sh"                    => "turn ch to sh"

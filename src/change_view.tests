@@ -3,6 +3,7 @@ import file_details
 import io
 import system { FakeDisk }
 import extra/tui { Frame }
+import ./example
 import ./panels { read_panel }
 import ./sound_file
 import ./view
@@ -13,14 +14,11 @@ const right = "\x1b[C"
 const save = "\x13"
 const take_back = "\x12"
 
-const example_sounds: Str = embed "../example/sounds.txt"
-const example_words: Str = embed "../example/words.txt"
-
 with Fs, Disk, FileInfo, FileControl = FakeDisk.new()
 
 type Screen { state: App, session: ui.Session, frame: Frame }
 
-fn Screen.new(keys: Str, words: Str = example_words, sounds: Str = example_sounds) -> Screen {
+fn Screen.new(keys: Str, words: Str = example.words, sounds: Str = example.sounds) -> Screen {
   language = sound_file.parse(sounds)
   state = App.new(language, word_file.parse(words, language))
   var screen = Screen { state, session: ui.Session.new((80, 24)), frame: Frame.new((0, 0)) }

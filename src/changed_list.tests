@@ -1,10 +1,9 @@
 import unicode
 import ./change_line
+import ./example
 import ./sound_file
 
-const example_sounds: Str = embed "../example/sounds.txt"
-
-fn written(typed: [Text], words: Str, sounds: Str = example_sounds) -> Text {
+fn written(typed: [Text], words: Str, sounds: Str = example.sounds) -> Text {
   language = sound_file.parse(sounds)
   loaded = word_file.parse(words, language)
   changes = typed.map(line => change_line.parse(line, language))

@@ -1,12 +1,11 @@
 import ./change_line
+import ./example
 import ./sound_file
 import ./word_file
 
-const example_sounds: Str = embed "../example/sounds.txt"
-
 // Returns the words that change, and then the groups with a | before each.
 fn effects_of(lines: [Str], words: Str) -> (Text, Text) {
-  language = sound_file.parse(example_sounds)
+  language = sound_file.parse(example.sounds)
   loaded = word_file.parse(words.replace(" ", "\n"), language)
   found = find(language, loaded, lines.map(line => change_line.parse(line, language)))
   changed = found.changed.map(word => {

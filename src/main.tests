@@ -2,8 +2,7 @@
 import sockets { FakeSignals }
 import system { FakeDisk, FakeEnv, FakeLog, FakeStdin, FakeStdout }
 import unix { FakeTerminal }
-
-const example_sounds: [u8] = embed "../example/sounds.txt"
+import ./example
 
 fn disk_with_language() -> FakeDisk {
   var disk = FakeDisk.new()
@@ -101,7 +100,7 @@ test "a word with an unknown sound is reported, and isn't just left out" {
 }
 
 test "a # inside a word is a mistake, and doesn't cut the word short" {
-  Fs.files["sounds.txt"] = copy example_sounds
+  Fs.files["sounds.txt"] = copy example.sounds.bytes
   Fs.files["words.txt"] = copy "pala#ta leaf\nbala child\n".bytes
   Stdin.after(1s, "q")
   expect main() == 1 and Stdout.out.is_empty()

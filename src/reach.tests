@@ -3,6 +3,7 @@
 import extra/term_ui as ui
 import extra/tui { Frame }
 import ./app { App }
+import ./example
 import ./panels { read_panel }
 import ./sound_file
 import ./view
@@ -13,9 +14,6 @@ const down = "\x1b[B"
 const home = "\x1b[H"
 const right = "\x1b[C"
 const take_back = "\x12"
-
-const example_sounds: Str = embed "../example/sounds.txt"
-const example_words: Str = embed "../example/words.txt"
 
 type Screen { state: App, session: ui.Session, frame: Frame }
 
@@ -63,7 +61,7 @@ fn Screen.scroll_through(edit self, title: Str) -> List<Text> {
 }
 
 test "all ten differences between ch and w can be read, and so can their pair" {
-  var screen = Screen(example_sounds, example_words)
+  var screen = Screen(example.sounds, example.words)
   screen.press("\t{right.repeat(6)}\r")
   for _ in 0..27 {
     if screen.selected()[0] != "w" { screen.press(down) }
@@ -154,7 +152,7 @@ test "it reaches each of 100 features, and each sound that's left once they're a
 // Opens p in the example, with a word in p and another in b for each ending.
 fn check_pairs(endings: [Text], meaning: Str) {
   words = ["p", "b"].flat_map(first => endings.map(ending => "{first}{ending} {meaning}"))
-  var screen = Screen(example_sounds, words.join("\n"))
+  var screen = Screen(example.sounds, words.join("\n"))
   screen.press("\t\r")
   expect screen.selected()[..3] == ["b", "1", "{endings.size}"]
 
@@ -255,11 +253,11 @@ test "so can each of 300 candidates, and each word of a group of 300" {
 
 test "so can a meaning in wide letters" {
   meaning = numbered("音", 200).join("")
-  var screen = Screen(example_sounds, "pa {meaning}")
+  var screen = Screen(example.sounds, "pa {meaning}")
   screen.press("sp > b\r")
   screen.check_list("words", "Words changed", ["pa → ba {meaning}"])
 
-  screen = Screen(example_sounds, "pa\nba {meaning}")
+  screen = Screen(example.sounds, "pa\nba {meaning}")
   screen.press("sp > b\r")
   screen.check_list("groups", "Groups", ["ba ← pa ← ba {meaning}"])
 }

@@ -1,4 +1,5 @@
 // A Session runs the view with no terminal.
+import ./example
 import ./shortener { Draft, SharedDraft }
 import ./sound_file
 import ./word_file
@@ -6,8 +7,6 @@ import ./word_file
 const down = "\x1b[B"
 const escape = "\x1b"
 const right = "\x1b[C"
-
-const example_sounds: Str = embed "../example/sounds.txt"
 
 const sample_sounds = """
   p  consonant labial stop
@@ -151,18 +150,18 @@ test "the pairs follow the selected neighbor" {
 }
 
 test "words that differ twice aren't a pair, and the panel's sentence is true of them" {
-  screen = screen_after(["\t\r"], app_of(example_sounds, "papa\nbaba"))
+  screen = screen_after(["\t\r"], app_of(example.sounds, "papa\nbaba"))
   expect screen.contains("│ No two words differ only by one p in place of b. │")
 }
 
 test "a # in a meaning is plain text, unless a space comes before it" {
-  state = app_of(example_sounds, "pala the note C#; a tune # check this\nbala #child")
+  state = app_of(example.sounds, "pala the note C#; a tune # check this\nbala #child")
   expect screen_after(["\t\r"], state).contains("│ pala the note C#; a tune ~ bala │")
 }
 
 test "a sound that's only added to a word makes no pair, and isn't said to tell nothing apart" {
   keys = "\t{right.repeat(16)}\r"
-  state = app_of(example_sounds, "pala\npalan")
+  state = app_of(example.sounds, "pala\npalan")
   screen = screen_after([keys], state)
   expect screen.contains("╭ Sound n ")
   expect screen.contains("│ No two words differ only by having another sound in its place. │")
