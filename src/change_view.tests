@@ -2,37 +2,9 @@
 import file_details
 import io
 import system { FakeDisk }
-import extra/tui { Frame }
-import ./example
-import ./panels { read_panel }
-import ./sound_file
-import ./view
-import ./word_file
-
-const escape = "\x1b"
-const right = "\x1b[C"
-const save = "\x13"
-const take_back = "\x12"
+import ./driver { Screen, end, escape, home, right, save, take_back }
 
 with Fs, Disk, FileInfo, FileControl = FakeDisk.new()
-
-type Screen { state: App, session: ui.Session, frame: Frame }
-
-fn Screen.new(keys: Str, words: Str = example.words, sounds: Str = example.sounds) -> Screen {
-  language = sound_file.parse(sounds)
-  state = App.new(language, word_file.parse(words, language))
-  var screen = Screen { state, session: ui.Session.new((80, 24)), frame: Frame.new((0, 0)) }
-  screen.press(keys)
-  screen
-}
-
-fn Screen.press(edit self, keys: Str) {
-  @session.send_keys(keys)
-  @frame =
-    @session.render((edit provider) => with ui.View = edit provider { view.show(edit @state) })
-}
-
-fn Screen.panel(self, title: Str) -> List<Text> { read_panel(@frame, title) }
 
 fn Screen.sounds(self) -> List<Text> { @panel("Sounds in the last change")[1..] }
 
@@ -46,18 +18,16 @@ fn Screen.counted(self, title: Str) -> List<Text> {
 
 // Says that the line holds just this, and that it's drawn.
 fn Screen.has_line(self, line: Str) -> Bool {
-  @state.line == line and @frame.text().lines()[1].starts_with("│ {line} ")
+  @state.line == line and @text().lines()[1].starts_with("│ {line} ")
 }
 
 test "s is named on the main screen, whose help still takes one row" {
-  expect Screen("+\t").frame.text().lines()[23].ends_with("c clear  s changes  q quit")
-  marked = Screen("+\t ").frame.text()
+  expect Screen("+\t").text().lines()[23].ends_with("c clear  s changes  q quit")
+  marked = Screen("+\t ").text()
   expect marked.contains("s changes these sounds") and marked.lines()[23].starts_with("tab panel")
 }
 
-test "s does nothing while a sound is open" {
-  expect Screen("\t\rs").frame.text().contains("Neighbors")
-}
+test "s does nothing while a sound is open" { expect Screen("\t\rs").text().contains("Neighbors") }
 
 test "with no marks the line starts empty, whatever was left in it" {
   var screen = Screen("sp > ")
@@ -83,27 +53,27 @@ test "Esc gives the focus back to the panel that had it" {
 
 test "the key that's named takes the last change back, from any panel" {
   var screen = Screen("sp > b\rh  > 0\rxyz\r" + "\t".repeat(each(0..5)))
-  expect screen.frame.text().contains("ctrl+r take back the last change")
+  expect screen.text().contains("ctrl+r take back the last change")
   screen.press("{take_back} / _ #")
   expect screen.has_line("h  > 0 / _ #") and screen.panel("Changes") == ["Changes: 1", "1. p > b"]
-  expect screen.sounds() == ["p → b"] and not screen.frame.text().contains("Not added")
+  expect screen.sounds() == ["p → b"] and not screen.text().contains("Not added")
   screen.press(take_back.repeat(2))
   expect screen.has_line("p > b") and screen.panel("Changes") == ["Changes: 0"]
 }
 
 test "q doesn't quit from any panel of the Changes screen, but does after Esc" {
   var screen = Screen("sp > b\r" + "\t".repeat(each(0..5)) + "q")
-  expect not screen.session.has_quit() and not screen.frame.text().contains("quit")
+  expect not screen.session.has_quit() and not screen.text().contains("quit")
   screen.press(escape)
   screen.press("q")
   expect screen.session.has_quit()
 }
 
 test "it says what the last change does to sounds, with no word list" {
-  expect Screen("s[+labial +stop] > 0\r", "").sounds() == ["p is deleted", "b is deleted"]
-  expect Screen("sp > b\r", "").words() == ["0 of 0", "No words are loaded."]
-  expect Screen("s0 > e\r", "").sounds() == ["e is inserted."]
-  expect Screen("s[+stop +vowel] > e\r", "").sounds() == ["TARGET selects no sound."]
+  expect Screen("s[+labial +stop] > 0\r", words: "").sounds() == ["p is deleted", "b is deleted"]
+  expect Screen("sp > b\r", words: "").words() == ["0 of 0", "No words are loaded."]
+  expect Screen("s0 > e\r", words: "").sounds() == ["e is inserted."]
+  expect Screen("s[+stop +vowel] > e\r", words: "").sounds() == ["TARGET selects no sound."]
 }
 
 test "case 1: stops are voiced between vowels" {
@@ -118,19 +88,19 @@ test "case 1: stops are voiced between vowels" {
 
 test "case 2: the line starts from the marks, and the other screens stay as they were" {
   var screen = Screen("\t {right} ")
-  main_screen = screen.frame.text()
+  main_screen = screen.text()
   screen.press("s")
   expect screen.has_line("[+labial +stop] > ")
   screen.press("[-stop +fricative]\r")
   expect screen.sounds() == ["p → f", "b → v"]
   expect screen.words()[..2] == ["12 of 66", "pala → fala leaf"]
   expect screen.groups() == ["1", "vala", "← bala child", "← vala to speak"]
-  screen.press("\t\t\t\x1b[F")
+  screen.press("\t\t\t{end}")
   expect screen.words().last() == "lubo → luvo round"
 
   screen.press(escape)
-  expect screen.frame.text() == main_screen and main_screen.contains("● Marked: p b")
-  screen.press("\x1b[H\r")
+  expect screen.text() == main_screen and main_screen.contains("● Marked: p b")
+  screen.press("{home}\r")
   expect screen.panel("p ~ b").has("pala leaf ~ bala child")
 }
 
@@ -152,36 +122,36 @@ test "case 3: two changes, one taken back, and the other order" {
 
 test "case 4: h is deleted" {
   expect Screen("sh > 0\r").words() == ["2 of 66", "mis.ha → misa to forget", "hasu → asu smoke"]
-  screen = Screen("sh > 0\r", "paha\npaa\nh\nasha")
+  screen = Screen("sh > 0\r", words: "paha\npaa\nh\nasha")
   expect screen.words() == ["2 of 4", "paha → pa.a", "h → ∅"] and screen.groups() == ["0"]
 }
 
 test "case 5: dots keep sounds apart, and a change doesn't feed itself" {
-  screen = Screen("sa > 0 / [+consonant] _ [+consonant]\r", "sahu\nshu\nanaga\nanga")
+  screen = Screen("sa > 0 / [+consonant] _ [+consonant]\r", words: "sahu\nshu\nanaga\nanga")
   expect screen.words() == ["2 of 4", "sahu → s.hu", "anaga → an.ga"] and screen.groups() == ["0"]
-  expect Screen("sa > e / e l _\r", "pelala").words() == ["1 of 1", "pelala → pelela"]
+  expect Screen("sa > e / e l _\r", words: "pelala").words() == ["1 of 1", "pelala → pelela"]
 }
 
 test "case 6: insertions" {
-  expect Screen("s0 > e / # _ s [+stop]\r", "stal\nshtal\nsala\nasta").words()
+  expect Screen("s0 > e / # _ s [+stop]\r", words: "stal\nshtal\nsala\nasta").words()
     == ["1 of 4", "stal → estal"]
-  expect Screen("s0 > a\r", "pim").words() == ["1 of 1", "pim → apaiama"]
+  expect Screen("s0 > a\r", words: "pim").words() == ["1 of 1", "pim → apaiama"]
 }
 
 test "case 7: several candidates, and a sound that's spelled 0" {
   sounds = "p stop\nb stop voiced\nbh stop voiced\n0 vowel"
-  screen = Screen("s[+stop] > [+voiced]\r", "p0\nbh0", sounds)
+  screen = Screen("s[+stop] > [+voiced]\r", sounds, "p0\nbh0")
   expect screen.sounds() == [
     "p stays: its candidates are b, bh",
     "b stays: it fits already",
     "bh stays: it fits already",
   ]
   expect screen.words() == ["0 of 2"]
-  expect Screen("s0. > 0 / p _\r", "p0\nbh0", sounds).words() == ["1 of 2", "p0 → p"]
+  expect Screen("s0. > 0 / p _\r", sounds, "p0\nbh0").words() == ["1 of 2", "p0 → p"]
 }
 
 test "words that were one word are shown once, as first written, with all of their meanings" {
-  screen = Screen("sp > b\r", "p.a leaf\npa father\nba")
+  screen = Screen("sp > b\r", words: "p.a leaf\npa father\nba")
   expect screen.words() == ["1 of 2", "p.a → ba leaf; father"]
   expect screen.groups() == ["1", "ba", "← p.a leaf; father", "← ba"]
 }
@@ -214,11 +184,11 @@ test "a very long refusal leaves the line and the list in view" {
 }
 
 // Returns the row above the help.
-fn Screen.notice(self) -> Text { @frame.text().lines()[22].trim() }
+fn Screen.notice(self) -> Text { @text().lines()[22].trim() }
 
 test "the key that's named saves from any panel, and leaves the rest as it was" {
-  var screen = Screen("sp > b\rxyz\r" + "\t".repeat(each(0..5)), "pa leaf")
-  expect screen.frame.text().lines()[23]
+  var screen = Screen("sp > b\rxyz\r" + "\t".repeat(each(0..5)), words: "pa leaf")
+  expect screen.text().lines()[23]
     == "tab panel  ctrl+s save words  ctrl+r take back the last change  escape back"
   titles = ["New change", "Changes", "Sounds in", "Words changed", "Groups"]
   (panels, focus) = (titles.map(title => screen.panel(title)), screen.session.focused_name())
@@ -233,14 +203,14 @@ test "it doesn't save from the other screens" {
   var screen = Screen("sp > b\r")
   screen.press(escape)
   screen.press("{save}\t\r{save}")
-  expect screen.frame.text().contains("Neighbors") and Fs.files.is_empty()
+  expect screen.text().contains("Neighbors") and Fs.files.is_empty()
 }
 
 test "the file isn't named any longer once the list is another, or the screen was left" {
   var screen = Screen("sp > b\r{save}h > 0")
   expect screen.notice() == "Saved as changed-1.txt."
   for keys in each(["\r", ""], [take_back, ""], [escape, "s"]) { screen.press(keys) }
-  expect screen.frame.text().contains("New change") and not screen.frame.text().contains("Saved")
+  expect screen.text().contains("New change") and not screen.text().contains("Saved")
 }
 
 test "saving, cases 1 and 2: the later language loads, and a second save gets a second file" {
@@ -253,10 +223,10 @@ test "saving, cases 1 and 2: the later language loads, and a second save gets a 
   expect lines.last() == "velashi our language"
   expect ["ada father", "ada hand", "miga crumb", "mis.ha to forget"].all(line => lines.has(line))
 
-  expect Screen("s", first).words() == ["0 of 63"]
+  expect Screen("s", words: first).words() == ["0 of 63"]
   open_t = "\t{right}{right}\r"
   expect Screen(open_t).panel("t ~ d")[0] == "t ~ d: 4 word pairs"
-  expect Screen(open_t, first).panel("Neighbors").any(row => row.starts_with("d 1 3 "))
+  expect Screen(open_t, words: first).panel("Neighbors").any(row => row.starts_with("d 1 3 "))
 
   screen.press("k > ch / _ i\r{save}")
   expect screen.notice() == "Saved as changed-2.txt." and io.read_text("changed-1.txt") == first
@@ -267,13 +237,13 @@ test "saving, cases 1 and 2: the later language loads, and a second save gets a 
 }
 
 test "saving, case 3: dots, meanings and comments" {
-  _ = Screen("sa > 0 / s _ h\r{save}", "sahu wind\npa.la leaf # check\nshu\npala page")
+  _ = Screen("sa > 0 / s _ h\r{save}", words: "sahu wind\npa.la leaf # check\nshu\npala page")
   expect io.read_text("changed-1.txt")
     == "# 1. a > 0 / s _ h\ns.hu wind\npa.la leaf\npa.la page\nshu\n"
 }
 
 test "saving, case 4: a change that's only typed doesn't count" {
-  screen = Screen("sh > 0 / _ #\rp > b\t{save}", "pah the note C#; a tune")
+  screen = Screen("sh > 0 / _ #\rp > b\t{save}", words: "pah the note C#; a tune")
   expect io.read_text("changed-1.txt") == "# 1. h > 0 / _ #\npa the note C#; a tune\n"
   expect screen.has_line("p > b")
 }
@@ -281,7 +251,7 @@ test "saving, case 4: a change that's only typed doesn't count" {
 test "saving, case 5: with nothing to save, it says why" {
   expect Screen("s{each("", "p > b")}{save}").notice()
     == "Not saved: there are no changes in the list."
-  expect Screen("sp > b\r{save}", "").notice() == "Not saved: no words are loaded."
+  expect Screen("sp > b\r{save}", words: "").notice() == "Not saved: no words are loaded."
   expect Screen("s[] > 0\r{save}").notice() == "Not saved: no words have any sounds left."
   expect Fs.files.is_empty()
 }
@@ -300,28 +270,28 @@ test "saving, case 6: the folder can't be written to" {
 test "meanings keep their joiners when they're saved, and when they're saved again" {
   (want, farmer) = ("می\u{200c}خواهم", "\u{1f469}\u{200d}\u{1f33e} farmer")
   breath = "\u{2764}\u{fe0f} breath"
-  _ = Screen("sh > 0\r{save}", "pala {want}\nsahu {farmer}\nh {breath}")
+  _ = Screen("sh > 0\r{save}", words: "pala {want}\nsahu {farmer}\nh {breath}")
   first = io.read_text("changed-1.txt")
   expect first == "# 1. h > 0\npala {want}\nsau {farmer}\n# h → ∅ {breath}\n"
 
-  _ = Screen("sp > b\r{save}", first)
+  _ = Screen("sp > b\r{save}", words: first)
   expect io.read_text("changed-2.txt") == "# 1. p > b\nbala {want}\nsau {farmer}\n"
 }
 
 test "other invisible characters aren't saved, and don't hide a comment" {
   words = "\u{feff}pa\u{ad}la leaf\npim\u{200b} \u{200b}drop\npin \u{200b}# check\nping \u{200c}"
-  _ = Screen("sp > b\r{save}", words)
+  _ = Screen("sp > b\r{save}", words: words)
   expect io.read_text("changed-1.txt") == "# 1. p > b\nbala leaf\nbim drop\nbin\nbing\n"
 }
 
 test "it says how many words had no sounds left" {
-  expect Screen("sh > 0\r{save}", "h breath\nh sigh\nhh\nha").notice()
+  expect Screen("sh > 0\r{save}", words: "h breath\nh sigh\nhh\nha").notice()
     == "Saved as changed-1.txt. 2 words with no sounds left went into comments."
 }
 
 test "it says so if it can't tell whether the file was saved" {
   Fs.syncs_before_failure = 1
-  expect Screen("sp > b\r{save}").frame.text().contains("Perhaps not saved as changed-1.txt")
+  expect Screen("sp > b\r{save}").text().contains("Perhaps not saved as changed-1.txt")
 }
 
 test "a very long refusal leaves room for the file's name" {

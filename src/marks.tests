@@ -3,63 +3,26 @@
 import io
 import system { FakeDisk }
 import unicode
-import extra/term_ui as ui
-import extra/tui { Frame }
-import ./app { App }
-import ./panels { read_panel }
-import ./sound_file
-import ./view
-import ./word_file
-
-const end = "\x1b[F"
-const right = "\x1b[C"
-const save = "\x13"
+import ./driver { Screen, clear_line, end, escape, home, right, save }
 
 const tone_sounds = "p stop\nɛ vowel\nɔ vowel back\n\u{301} tone high\n\u{300} tone"
 const tone_words = "pɛ\u{301} fire\npɛ\u{300} water\npɔ\u{301} stone"
 
 with Fs, Disk, FileInfo, FileControl = FakeDisk.new()
 
-type Screen { state: App, session: ui.Session, frame: Frame }
-
-fn Screen.new(
-  keys: Str,
-  sounds: Str = tone_sounds,
-  words: Str = tone_words,
-  size: (Int, Int) = (80, 24),
-) -> Screen {
-  inventory = sound_file.parse(sounds)
-  state = App.new(inventory, word_file.parse(words, inventory))
-  var screen = Screen { state, session: ui.Session.new(size), frame: Frame.new((0, 0)) }
-  screen.press(keys)
-  screen
-}
-
-fn Screen.press(edit self, keys: Str) {
-  @session.send_keys(keys)
-  @frame =
-    @session.render((edit provider) => with ui.View = edit provider { view.show(edit @state) })
-}
-
-fn Screen.panel(self, title: Str) -> List<Text> { read_panel(@frame, title) }
+fn tonal(keys: Str) -> Screen { Screen(keys, tone_sounds, tone_words) }
 
 fn Screen.pairs(self) -> List<Text> {
-  rows = @frame.text().lines().map(line => line.replace("│", "").words().list().join(" "))
+  rows = @text().lines().map(line => line.replace("│", "").words().list().join(" "))
   rows.filter(row => row.contains(" ~ ") and not row.starts_with("╭"))
 }
 
-fn Screen.picked_out(self) -> List<Text> {
-  @frame.runs().flat_map(row => {
-    row.filter(run => run.style.underline and run.style.color == :yellow).map(run => run.text)
-  })
-}
-
 test "case 1: a pair keeps its tones, and a tone is picked out with its letter" {
-  low = Screen("\t{end}\r")
+  low = tonal("\t{end}\r")
   expect low.pairs() == ["pɛ\u{300} water ~ pɛ\u{301} fire"]
   expect low.picked_out() == ["ɛ\u{300}", "ɛ\u{301}"]
 
-  vowel = Screen("\t{right}\r")
+  vowel = tonal("\t{right}\r")
   expect vowel.pairs() == ["pɛ\u{301} fire ~ pɔ\u{301} stone"]
   expect vowel.picked_out() == ["ɛ\u{301}", "ɔ\u{301}"]
 }
@@ -76,7 +39,7 @@ test "case 2: so do a dental mark and Devanagari vowel signs" {
 
 test "case 3: a listed change keeps the tone at its end, and is saved with no circle" {
   typed = "[+stop] > [+voiced] / _ [+vowel] \u{301}"
-  var screen = Screen("s{typed}\r{save}", "{tone_sounds}\nb stop voiced")
+  var screen = Screen("s{typed}\r{save}", "{tone_sounds}\nb stop voiced", tone_words)
   expect screen.panel("Changes")[1..].join(" ") == "1. [+stop] > [+voiced] / _ [+vowel] ◌\u{301}"
   expect screen.panel("Words changed")[1..]
     == ["pɛ\u{301} → bɛ\u{301} fire", "pɔ\u{301} → bɔ\u{301} stone"]
@@ -88,7 +51,7 @@ test "case 3: a listed change keeps the tone at its end, and is saved with no ci
 }
 
 test "case 3: a tone that's typed first can be seen in the line" {
-  expect Screen("s\u{301} > p").panel("New change")[1] == "◌\u{301} > p"
+  expect tonal("s\u{301} > p").panel("New change")[1] == "◌\u{301} > p"
 }
 
 test "case 4: a tone is named among the extras, at each width" {
@@ -100,7 +63,7 @@ test "case 4: a tone is named among the extras, at each width" {
 }
 
 test "case 5: a tone has a name wherever it's a sound by itself" {
-  var screen = Screen("\t{end}")
+  var screen = tonal("\t{end}")
   expect screen.panel("Sounds:")[2..] == ["p ɛ ɔ ◌\u{301} ◌\u{300}", "◌\u{300}: tone"]
 
   screen.press("\r")
@@ -108,7 +71,7 @@ test "case 5: a tone has a name wherever it's a sound by itself" {
   expect screen.panel("Neighbors")[2].starts_with("◌\u{301} 1 1 ")
   expect screen.panel("◌\u{300} ~ ◌\u{301}")[1] == "◌\u{301} differs by [+high]"
 
-  expect Screen("s[+tone +high] > [-high]\r").panel("Sounds in")[1..] == ["◌\u{301} → ◌\u{300}"]
+  expect tonal("s[+tone +high] > [-high]\r").panel("Sounds in")[1..] == ["◌\u{301} → ◌\u{300}"]
 }
 
 // There are marks of each kind, and one with a letter after it. Unicode joins or reorders none.
@@ -158,8 +121,8 @@ fn letters_of(word: [Piece], position: Size) -> List<(Text, Bool)> {
 
 // Returns the two sides of the only pair, each read down its own half of the panel, without spaces.
 fn Screen.sides(self) -> List<Text> {
-  rows = @frame.text().lines().map(line => copy line)
-  top = rows.find_last_where(row => row.contains(" ~ ")) else panic("no pair in\n{@frame.text()}")
+  rows = @text().lines().map(line => copy line)
+  top = rows.find_last_where(row => row.contains(" ~ ")) else panic("no pair in\n{@text()}")
   middle = unicode.display_width(rows[top].cut('~').0)
   var first = "", second = ""
   for row in rows[top..].filter(row => row.starts_with("│")) {
@@ -224,8 +187,8 @@ test "every sound and feature that's named can be seen, wherever a line wraps" (
   screen.press("a\r")
   expect screen.read("Sound ").ends_with(circled(all))
 
-  screen.press("\x1b")
-  screen.press("s\x15p > {first}\r")
+  screen.press(escape)
+  screen.press("s{clear_line}p > {first}\r")
   expect screen.read("Sounds in") == circled("p → {first}")
 
   screen = Screen("sp > [-stop]\r", "p stop\nb\n{names.join("\n")}", "", (columns + 20, 50))
@@ -267,8 +230,7 @@ test "so can every item of a change, in the line, in the list or in a refusal" (
   context = items.map(((gap, sound)) => gap.text + spellings[sound]).join("")
   typed = "{indent?.text else ""}{spellings[target]} > 0 / _{context}"
   var screen = Screen("s", spellings.join("\n"), "", (columns + 40, 50))
-  screen.session.send_event(:paste(typed))
-  screen.press("")
+  screen.paste(typed)
   marks_typed = typed.char_list().filter(char => is_mark(char))
   rows = screen.panel("New change").map(row => row.char_list().filter(char => is_mark(char)))
   expect rows[1] == marks_typed or rows[2..].join([]) == marks_typed
@@ -283,13 +245,13 @@ test "so can every item of a change, in the line, in the list or in a refusal" (
 }
 
 test "a mark that the line can't draw is repeated below it, however many line ends were pasted" {
-  screen = Screen("s\x1b[200~p\u{2028}>\u{2028}0 /\u{2028}_\t\u{301}\x1b[201~")
+  screen = tonal("s\x1b[200~p\u{2028}>\u{2028}0 /\u{2028}_\t\u{301}\x1b[201~")
   expect screen.panel("New change").last() == "With its marks: p > 0 / _ ◌\u{301}"
-  expect Screen("s\u{301} > 0 / _ \u{301}").panel("New change").size == 3
+  expect tonal("s\u{301} > 0 / _ \u{301}").panel("New change").size == 3
 }
 
 test "the line is edited as it was typed, with no circle or space of the screen's" {
-  var screen = Screen("s > p\x1b[H\u{301}")
+  var screen = tonal("s > p{home}\u{301}")
   expect screen.panel("New change")[1] == "◌\u{301} > p"
   screen.press("\x7f\u{300}\r{save}")
   expect io.read_text("changed-1.txt").starts_with("# 1. \u{300} > p\n")
@@ -297,8 +259,8 @@ test "the line is edited as it was typed, with no circle or space of the screen'
 
 test "an invisible character in a meaning doesn't hide the mark after it" {
   words = "pɛ ɛ\u{200b}\u{301}\npɔ"
-  expect Screen("\t{right}\r", words: words).pairs() == ["pɛ ɛ\u{301} ~ pɔ"]
-  expect Screen("sp > 0\r", words: words).panel("Words changed")[1] == "pɛ → ɛ ɛ\u{301}"
+  expect Screen("\t{right}\r", tone_sounds, words).pairs() == ["pɛ ɛ\u{301} ~ pɔ"]
+  expect Screen("sp > 0\r", tone_sounds, words).panel("Words changed")[1] == "pɛ → ɛ ɛ\u{301}"
 }
 
 // These are letters, but take no room, since they're drawn inside their syllable.

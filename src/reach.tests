@@ -1,35 +1,7 @@
 // Checks that the keys reach everything on an 80 by 24 screen, however much has to scroll. It reads
 // only the screen, and never the program's state.
 import extra/term_ui as ui
-import extra/tui { Frame }
-import ./app { App }
-import ./example
-import ./panels { read_panel }
-import ./sound_file
-import ./view
-import ./word_file
-
-const clear_line = "\x15"
-const down = "\x1b[B"
-const home = "\x1b[H"
-const right = "\x1b[C"
-const take_back = "\x12"
-
-type Screen { state: App, session: ui.Session, frame: Frame }
-
-fn Screen.new(sounds: Str, words: Str = "") -> Screen {
-  inventory = sound_file.parse(sounds)
-  state = App.new(inventory, word_file.parse(words, inventory))
-  var screen = Screen { state, session: ui.Session.new((80, 24)), frame: Frame.new((0, 0)) }
-  screen.press("")
-  screen
-}
-
-fn Screen.press(edit self, keys: Str) {
-  @session.send_keys(keys)
-  @frame =
-    @session.render((edit provider) => with ui.View = edit provider { view.show(edit @state) })
-}
+import ./driver { Screen, clear_line, down, home, right, take_back }
 
 // Returns the words of the tile or the row that the cursor is drawn on.
 fn Screen.selected(self) -> List<Text> {
@@ -49,11 +21,11 @@ fn Screen.walk(edit self, key: Str) -> List<Text> {
 
 // Scrolls the panel that has the focus to its end, and returns each of the lines that it showed.
 fn Screen.scroll_through(edit self, title: Str) -> List<Text> {
-  var visible = read_panel(@frame, title)
+  var visible = @panel(title)
   var seen = copy visible[1..]
   loop {
     @press(down)
-    next = read_panel(@frame, title)
+    next = @panel(title)
     if next == visible { return seen }
     seen.push(next[next.size - 1])
     visible = next
@@ -61,8 +33,7 @@ fn Screen.scroll_through(edit self, title: Str) -> List<Text> {
 }
 
 test "all ten differences between ch and w can be read, and so can their pair" {
-  var screen = Screen(example.sounds, example.words)
-  screen.press("\t{right.repeat(6)}\r")
+  var screen = Screen("\t{right.repeat(6)}\r")
   for _ in 0..27 {
     if screen.selected()[0] != "w" { screen.press(down) }
   }
@@ -88,8 +59,8 @@ fn check_differences(differences: [Difference], has_pair: Bool) {
     if difference.is_of_b { of_b.push(name) } else { of_p.push(name) }
   }
 
-  var screen = Screen("p {of_p.join(" ")}\nb {of_b.join(" ")}", if has_pair { "p\nb" } else { "" })
-  screen.press("\t\r\t")
+  sounds = "p {of_p.join(" ")}\nb {of_b.join(" ")}"
+  var screen = Screen("\t\r\t", sounds, if has_pair { "p\nb" } else { "" })
   terms = of_b.map(name => "+{name}") + of_p.map(name => "-{name}")
   expect screen.scroll_through("p ~ b").join("").replace(" ", "").contains("[{terms.join("")}]")
 }
@@ -115,8 +86,7 @@ fn numbered(prefix: Str, count: Size) -> List<Text> {
 // first sound opened, and the cursor on its last neighbor.
 fn check_sounds_and_neighbors(spellings: [Text]) -> Screen {
   lines = List.filled_by(spellings.size, at => "{spellings[at]} f{(at + 1) % 7}")
-  var screen = Screen(lines.join("\n"))
-  screen.press("\t")
+  var screen = Screen("\t", lines.join("\n"), "")
   expect screen.walk(right) == spellings
 
   screen.press("{home}\r")
@@ -141,19 +111,18 @@ test "it reaches each of 100 features, and each sound that's left once they're a
   (features, spellings) = (numbered("feature", 100), numbered("s", 100))
   sign = each("+", "-")
   terms = features.map(name => "{sign}{name}").join(" ")
-  var screen = Screen(spellings.map(spelling => "{spelling} {terms}").join("\n"))
+  var screen = Screen("", spellings.map(spelling => "{spelling} {terms}").join("\n"), "")
   expect screen.walk(down) == features
 
   screen.press(home + "{sign}{down}".repeat(100) + "\t")
-  expect read_panel(screen.frame, "Sounds:")[1].starts_with("[{sign}feature1 {sign}feature2 ")
+  expect screen.panel("Sounds:")[1].starts_with("[{sign}feature1 {sign}feature2 ")
   expect screen.walk(right) == spellings
 }
 
 // Opens p in the example, with a word in p and another in b for each ending.
 fn check_pairs(endings: [Text], meaning: Str) {
   words = ["p", "b"].flat_map(first => endings.map(ending => "{first}{ending} {meaning}"))
-  var screen = Screen(example.sounds, words.join("\n"))
-  screen.press("\t\r")
+  var screen = Screen("\t\r", words: words.join("\n"))
   expect screen.selected()[..3] == ["b", "1", "{endings.size}"]
 
   screen.press("\t")
@@ -180,10 +149,7 @@ test "a pair that's taller than its panel doesn't hide the next" {
 
 // Tabs to a list on the Changes screen, and checks that scrolling shows just these items, in full.
 fn Screen.check_list(edit self, name: Str, title: Str, items: [Text]) {
-  for _ in 0..5 {
-    if @session.focused_name() != name { @press("\t") }
-  }
-
+  @focus(name)
   @press(home)
   expect @scroll_through(title).join("").replace(" ", "") == items.join("").replace(" ", "")
 }
@@ -201,16 +167,15 @@ fn check_changes_screen(count: Size, parts: NameParts, meaning: Str) {
   sounds = List.filled_by(count, at => "{consonants[at]} consonant f{at}")
     + List.filled_by(count + 1, at => "{vowels[at]} f{at % count}")
   words = (consonants + vowels).map(word => "{word} {meaning}")
-  var screen = Screen(sounds.join("\n"), words.join("\n"))
+  var screen = Screen("s", sounds.join("\n"), words.join("\n"))
 
   changes = vowels.map(vowel => "{vowel} > 0 / {vowel} _") + ["[+consonant] > [-consonant]"]
-  screen.press("s")
   for line in changes {
-    screen.session.send_event(:paste(line))
+    screen.paste(line)
     screen.press("\r")
   }
 
-  expect read_panel(screen.frame, "Changes").last() == "{changes.size}. [+consonant] > [-consonant]"
+  expect screen.panel("Changes").last() == "{changes.size}. [+consonant] > [-consonant]"
   listed = List.filled_by(changes.size, at => "{at + 1}. {changes[at]}")
   screen.check_list("changes", "Changes", listed)
 
@@ -244,8 +209,7 @@ test "they can be read however they wrap" (count: FewSounds, parts: NameParts, s
 
 test "so can each of 300 candidates, and each word of a group of 300" {
   spellings = numbered("s", 300)
-  var screen = Screen("p stop\n{spellings.join("\n")}", spellings.join("\n"))
-  screen.press("sp > [-stop]\r")
+  var screen = Screen("sp > [-stop]\r", "p stop\n{spellings.join("\n")}", spellings.join("\n"))
   screen.check_list("selected", "Sounds in", ["p stays: its candidates are {spellings.join(", ")}"])
   screen.press("{take_back}{clear_line}[] > 0\r")
   screen.check_list("groups", "Groups", ["∅ ← {spellings.join(" ← ")}"])
@@ -253,11 +217,9 @@ test "so can each of 300 candidates, and each word of a group of 300" {
 
 test "so can a meaning in wide letters" {
   meaning = numbered("音", 200).join("")
-  var screen = Screen(example.sounds, "pa {meaning}")
-  screen.press("sp > b\r")
+  var screen = Screen("sp > b\r", words: "pa {meaning}")
   screen.check_list("words", "Words changed", ["pa → ba {meaning}"])
 
-  screen = Screen(example.sounds, "pa\nba {meaning}")
-  screen.press("sp > b\r")
+  screen = Screen("sp > b\r", words: "pa\nba {meaning}")
   screen.check_list("groups", "Groups", ["ba ← pa ← ba {meaning}"])
 }

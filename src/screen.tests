@@ -1,26 +1,11 @@
 // Loads a drawn language from its files, types drawn keys, and after each step compares the whole
 // screen with the model. It reads only the screen and the saved files, never the program's state.
 import system { FakeDisk }
-import extra/term_ui as ui
-import extra/tui { Frame }
-import ./app { App }
 import ./description { Description }
+import ./driver { Screen, clear_line, down, escape, home, right, save, take_back }
 import ./model { Change, Language, Wishes, feature_names, notation, shown_name, terms }
-import ./panels
-import ./shortener { Draft, SharedDraft }
-import ./sound_file
-import ./view
-import ./word_file
 
-const clear_line = "\x15"
-const down = "\x1b[B"
-const escape = "\x1b"
-const home = "\x1b[H"
-const right = "\x1b[C"
-const save = "\x13"
-const take_back = "\x12"
-
-with SharedDraft = Draft.new(), Fs, Disk, FileInfo, FileControl = FakeDisk.new()
+with Fs, Disk, FileInfo, FileControl = FakeDisk.new()
 
 type Feature = Int where 0 <= it < 4
 type Position = Int where 0 <= it < 7
@@ -52,37 +37,13 @@ type Trial {
   marked: List<Int> = [],
   changes: List<Change> = [],
   saved: Map<Text, List<u8>> = Map(),
-  state: App,
-  session: ui.Session,
-  frame: Frame,
+  screen: Screen,
   search: Description? = none,
 }
 
 fn Trial.new(language: Language) -> Trial {
-  inventory = sound_file.parse(language.sound_file())
-  state = App.new(inventory, word_file.parse(language.word_file(), inventory))
-  var trial = Trial { language, state, session: ui.Session.new((80, 50)), frame: Frame.new((0, 0)) }
-  trial.press("")
-  trial
+  Trial { language, screen: Screen("", language.sound_file(), language.word_file(), (80, 50)) }
 }
-
-fn Trial.press(edit self, keys: Str) {
-  @session.send_keys(keys)
-  @frame = @session.render((edit provider) => with ui.View = edit provider {
-    @state.consult_shortener()
-    view.show(edit @state)
-  })
-}
-
-fn Trial.focus(edit self, name: Str) {
-  for _ in 0..3 {
-    if @session.focused_name() != name { @press("\t") }
-  }
-
-  expect @session.focused_name() == name
-}
-
-fn Trial.panel(self, title: Str) -> List<Text> { panels.read_panel(@frame, title) }
 
 fn Trial.shown(self) -> List<Int> { @language.selected(@chosen) }
 
@@ -93,7 +54,7 @@ fn Trial.extras(self) -> List<Int> {
 
 // Reads the description back from the screen.
 fn Trial.described(self) -> Wishes {
-  line = @panel("Description")[2]
+  line = @screen.panel("Description")[2]
   model.all_wishes().first_where(wishes => notation(wishes) == line) else panic("can't read {line}")
 }
 
@@ -110,11 +71,11 @@ fn Trial.check_features(self) {
     "{sign}{feature_names[feature]} {count}"
   })
 
-  expect @panel("Features")[1..] == rows
+  expect @screen.panel("Features")[1..] == rows
 }
 
 fn Trial.check_sounds(self) {
-  (lines, shown, extras) = (@panel("Sounds:"), @shown(), @extras())
+  (lines, shown, extras) = (@screen.panel("Sounds:"), @shown(), @extras())
   expect lines[0] == "Sounds: {shown.size} of {@language.sounds.size}"
   is_narrowed = not terms(@chosen).is_empty()
   expect lines[1]
@@ -129,7 +90,7 @@ fn Trial.check_sounds(self) {
 }
 
 fn Trial.check_description(self) {
-  lines = @panel("Description")
+  lines = @screen.panel("Description")
   if @marked.is_empty() {
     expect lines[1].starts_with("Mark sounds to find")
     return
@@ -159,38 +120,31 @@ fn Trial.go_to_sound(edit self, position: Position) -> Int? {
   shown = @shown()
   if shown.is_empty() { return none }
   at = position % shown.size
-  @focus("sounds")
-  @press(home + right.repeat(at))
+  @screen.focus("sounds")
+  @screen.press(home + right.repeat(at))
   line = "{shown_name(shown[at])}: {@language.features_of(shown[at]).join(" ")}"
-  expect @panel("Sounds:").last() == line.trim()
+  expect @screen.panel("Sounds:").last() == line.trim()
   shown[at]
 }
 
 fn Trial.press_on_feature(edit self, feature: Feature, key: Str) {
-  @focus("features")
-  @press(home + down.repeat(feature) + key)
+  @screen.focus("features")
+  @screen.press(home + down.repeat(feature) + key)
 }
 
 fn Trial.toggle_mark(edit self, position: Position) {
   sound = @go_to_sound(position) else return
-  @press(" ")
+  @screen.press(" ")
   if @marked.has(sound) { @marked.retain(other => other != sound) } else { @marked.push(sound) }
 }
 
 fn Trial.deliver_search(edit self) {
-  var found = @search.take() else return
-  found.improve()
-  SharedDraft.offer(found)
-  @press("")
+  if @search.take() is some(begun) { @screen.deliver_search(begun) }
 }
 
 fn Trial.finish_search(edit self) {
-  while SharedDraft.unfinished() is some(unfinished) {
-    @search = unfinished
-    @deliver_search()
-  }
-
-  expect @marked.is_empty() or @panel("Description")[1].ends_with("the fewest possible.")
+  @screen.finish_search()
+  expect @marked.is_empty() or @screen.panel("Description")[1].ends_with("the fewest possible.")
 }
 
 fn Trial.check_summary(self, opened: Int) {
@@ -208,7 +162,7 @@ fn Trial.check_summary(self, opened: Int) {
 
   names = @language.features_of(opened)
   features = if names.is_empty() { "It has none of the features." } else { names.join(" ") }
-  expect @panel("Sound ").join(" ") == "Sound {shown_name(opened)} {summary} {features}"
+  expect @screen.panel("Sound ").join(" ") == "Sound {shown_name(opened)} {summary} {features}"
 }
 
 fn written(differences: Wishes) -> Text {
@@ -223,13 +177,14 @@ fn Trial.check_neighbors(self, opened: Int) {
     "{shown_name(other)} {terms(differences).size} {pairs.size} {written(differences)}"
   })
 
-  without_bars = @panel("Neighbors")[2..].map(row => row.replace("■", "").words().list().join(" "))
+  without_bars =
+    @screen.panel("Neighbors")[2..].map(row => row.replace("■", "").words().list().join(" "))
   expect without_bars == rows
 }
 
 fn Trial.check_pairs(self, opened: Int, other: Int) {
   (first, second, pairs) = (shown_name(opened), shown_name(other), @language.pairs(opened, other))
-  lines = @panel("{first} ~ ")
+  lines = @screen.panel("{first} ~ ")
   expect lines[0] == "{first} ~ {second}: {pairs.size.with_noun("word pair")}"
   expect lines[1] == "{second} differs by {written(@language.differences(opened, other))}"
   if pairs.is_empty() {
@@ -238,11 +193,7 @@ fn Trial.check_pairs(self, opened: Int, other: Int) {
     expect lines[2..].sorted() == pairs.map(pair => pair.0).sorted()
   }
 
-  picked_out = @frame.runs().flat_map(row => {
-    row.filter(run => run.style.underline and run.style.color == :yellow).map(run => run.text)
-  })
-
-  expect picked_out.chunks(2).map(both => both.join("")).sorted()
+  expect @screen.picked_out().chunks(2).map(both => both.join("")).sorted()
     == pairs.map(pair => pair.1).sorted()
 }
 
@@ -253,33 +204,33 @@ fn Trial.explore(edit self, opened: Int, position: Position) -> Int? {
   neighbors = @language.neighbors(opened)
   for other in neighbors {
     @check_pairs(opened, other)
-    @press(down)
+    @screen.press(down)
   }
 
   if neighbors.is_empty() { return none }
   at = position % neighbors.size
-  @press(home + down.repeat(at))
+  @screen.press(home + down.repeat(at))
   neighbors[at]
 }
 
 fn Trial.open(edit self, position: Position, neighbor: Position) {
   sound = @go_to_sound(position) else return
-  @press("\r")
+  @screen.press("\r")
   if @explore(sound, neighbor) is some(next) {
-    @press("\r")
+    @screen.press("\r")
     _ = @explore(next, 0)
   }
 
-  @press(escape)
+  @screen.press(escape)
 }
 
 // Lines are joined, since a long one wraps.
 fn Trial.check_panel(self, title: Str, rest_of_title: Str, lines: [Text]) {
-  expect @panel(title).join(" ") == model.shown(([title + rest_of_title] + lines).join(" "))
+  expect @screen.panel(title).join(" ") == model.shown(([title + rest_of_title] + lines).join(" "))
 }
 
 fn Trial.check_changes(self, line: Str) {
-  expect @panel("New change")[1..].join(" ").cut_text("Type TARGET").0.trim()
+  expect @screen.panel("New change")[1..].join(" ").cut_text("Type TARGET").0.trim()
     == model.shown(line).replace(" ◌", " ")
   listed = List.filled_by(@changes.size, at => "{at + 1}. {@language.typed(@changes[at])}")
   @check_panel("Changes: ", "{listed.size}", listed)
@@ -297,19 +248,19 @@ fn Trial.check_changes(self, line: Str) {
 
 fn Trial.take_back(edit self) {
   last = @changes.pop() else return
-  @press(take_back)
+  @screen.press(take_back)
   @check_changes(@language.typed(last))
 }
 
 fn Trial.save(edit self) {
-  line = @panel("New change")[1..].join(" ").cut_text("Type TARGET").0.trim()
-  @press(save)
+  line = @screen.panel("New change")[1..].join(" ").cut_text("Type TARGET").0.trim()
+  @screen.press(save)
   if @language.saved_lines(@changes) is some(lines) {
     name = "changed-{@saved.size + 1}.txt"
     @saved[name] = copy lines.map(written => "{written}\n").join("").bytes
-    expect @frame.text().contains("Saved as {name}.")
+    expect @screen.text().contains("Saved as {name}.")
   } else {
-    expect @frame.text().contains("Not saved: ")
+    expect @screen.text().contains("Not saved: ")
   }
 
   expect Fs.files == @saved
@@ -320,8 +271,8 @@ fn Trial.save(edit self) {
 // last.
 fn Trial.try_changes(edit self, edits: [Edit]) {
   start = if @marked.is_empty() { "" } else { "{notation(@described())} >" }
-  @session.resize((240, 50))
-  @press("s")
+  @screen.session.resize((240, 50))
+  @screen.press("s")
   @check_changes(start)
   for next in edits {
     if next is :save {
@@ -331,15 +282,15 @@ fn Trial.try_changes(edit self, edits: [Edit]) {
 
     if next is :take_back or @changes.size == 3 { @take_back() }
     :add(change) = next else continue
-    @session.send_keys(clear_line)
-    @session.send_event(:paste(@language.typed(change)))
-    @press("\r")
+    @screen.press(clear_line)
+    @screen.paste(@language.typed(change))
+    @screen.press("\r")
     @changes.push(change)
     @check_changes("")
   }
 
-  @session.resize((80, 50))
-  @press(escape)
+  @screen.session.resize((80, 50))
+  @screen.press(escape)
 }
 
 fn Trial.take_step(edit self, step: Step) {
@@ -357,26 +308,26 @@ fn Trial.take_step(edit self, step: Step) {
       @chosen[feature] = if @chosen[feature] == is_present { none } else { is_present }
     }
     :clear_choices => {
-      @press("c")
+      @screen.press("c")
       @chosen = [none; 4]
     }
     :use_description => {
       if not @marked.is_empty() { @chosen = @described() }
-      @press("u")
+      @screen.press("u")
     }
     :mark(first, second) => {
       @toggle_mark(first)
       if second != first { @toggle_mark(second) }
     }
     :mark_shown => {
-      @press("a")
+      @screen.press("a")
       for sound in @shown() { @marked.push_unique(sound) }
     }
     :clear_marks => {
-      @press("x")
+      @screen.press("x")
       @marked.clear()
     }
-    :begin_search => @search = SharedDraft.unfinished()
+    :begin_search => @search = @screen.begin_search()
     :deliver_search => @deliver_search()
     :finish_search => @finish_search()
     :open(position, neighbor) => @open(position, neighbor)
