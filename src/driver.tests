@@ -1,7 +1,7 @@
 // Runs the whole interface with no terminal. A test types keys into a Screen, and reads it back.
 import unicode
 import extra/term_ui as ui
-import extra/tui { Frame }
+import extra/tui { Event, Frame }
 import ./app { App }
 import ./description { Description }
 import ./example
@@ -17,6 +17,7 @@ pub const escape = "\x1b"
 pub const home = "\x1b[H"
 pub const right = "\x1b[C"
 pub const save = "\x13"
+pub const shift_tab = "\x1b[Z"
 pub const take_back = "\x12"
 
 pub type Screen {
@@ -58,8 +59,9 @@ pub fn Screen.press(edit self, keys: Str) {
   }
 }
 
-pub fn Screen.paste(edit self, text: Str) {
-  @session.send_event(:paste(text))
+// Sends any other event, such as a paste or a click.
+pub fn Screen.send(edit self, take event: Event) {
+  @session.send_event(event)
   @press("")
 }
 
@@ -89,6 +91,11 @@ pub fn Screen.finish_search(edit self) {
 }
 
 pub fn Screen.text(self) -> Text { @frame.text() }
+
+// Says that the text is on the screen, once the spaces in each row are closed up.
+pub fn Screen.shows(self, text: Str) -> Bool {
+  @text().lines().map(line => line.words().list().join(" ")).join("\n").contains(text)
+}
 
 // Returns the title and the lines of the panel whose title begins so. Its border and scrollbar are
 // left out, and spaces are closed up.

@@ -230,7 +230,7 @@ test "so can every item of a change, in the line, in the list or in a refusal" (
   context = items.map(((gap, sound)) => gap.text + spellings[sound]).join("")
   typed = "{indent?.text else ""}{spellings[target]} > 0 / _{context}"
   var screen = Screen("s", spellings.join("\n"), "", (columns + 40, 50))
-  screen.paste(typed)
+  screen.send(:paste(typed))
   marks_typed = typed.char_list().filter(char => is_mark(char))
   rows = screen.panel("New change").map(row => row.char_list().filter(char => is_mark(char)))
   expect rows[1] == marks_typed or rows[2..].join([]) == marks_typed

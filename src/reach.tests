@@ -171,7 +171,7 @@ fn check_changes_screen(count: Size, parts: NameParts, meaning: Str) {
 
   changes = vowels.map(vowel => "{vowel} > 0 / {vowel} _") + ["[+consonant] > [-consonant]"]
   for line in changes {
-    screen.paste(line)
+    screen.send(:paste(line))
     screen.press("\r")
   }
 

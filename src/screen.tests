@@ -283,7 +283,7 @@ fn Trial.try_changes(edit self, edits: [Edit]) {
     if next is :take_back or @changes.size == 3 { @take_back() }
     :add(change) = next else continue
     @screen.press(clear_line)
-    @screen.paste(@language.typed(change))
+    @screen.send(:paste(@language.typed(change)))
     @screen.press("\r")
     @changes.push(change)
     @check_changes("")
