@@ -120,6 +120,11 @@ pub fn Screen.panel(self, title: Str) -> List<Text> {
   found
 }
 
+// Says that the line for a new change holds just this, and that it's drawn.
+pub fn Screen.has_line(self, line: Str) -> Bool {
+  @state.line == line and @text().lines()[1].starts_with("│ {line} ")
+}
+
 // Returns the letters that are picked out in the pairs, row by row.
 pub fn Screen.picked_out(self) -> List<Text> {
   @frame.runs().flat_map(row => {

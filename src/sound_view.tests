@@ -1,5 +1,52 @@
+import ./driver { Screen, down, escape, right }
+import ./example
 import ./sound_file
 import ./word_file
+
+fn open_p(keys: Str) -> Screen {
+  Screen("\t\r{keys}", example.small_sounds, example.small_words)
+}
+
+test "opening a sound lists its neighbors, and its pairs with the nearest" {
+  screen = open_p("")
+  expect screen.shows("It tells apart 3 pairs of words. Top contrasts: b (2), m (1).")
+  expect screen.shows("│ b 1 2 ■■ [+voiced] │\n│ t 1 0 [-labial] │")
+  expect screen.shows("│ pata leaf ~ bata child │\n│ tap ~ tab │")
+}
+
+test "the pairs follow the selected neighbor" {
+  expect open_p("{down}").shows("No two words differ only by one p in place of t.")
+  expect open_p("{down}{down}{down}").shows("│ pata leaf ~ mata eye │")
+}
+
+test "words that differ twice aren't a pair, and the panel's sentence is true of them" {
+  screen = Screen("\t\r", words: "papa\nbaba")
+  expect screen.shows("│ No two words differ only by one p in place of b. │")
+}
+
+test "a # in a meaning is plain text, unless a space comes before it" {
+  screen = Screen("\t\r", words: "pala the note C#; a tune # check this\nbala #child")
+  expect screen.shows("│ pala the note C#; a tune ~ bala │")
+}
+
+test "a sound that's only added to a word makes no pair, and isn't said to tell nothing apart" {
+  var screen = Screen("\t{right.repeat(16)}\r", words: "pala\npalan")
+  expect screen.shows("╭ Sound n ")
+  expect screen.shows("│ No two words differ only by having another sound in its place. │")
+  for _ in 0..screen.state.inventory.sounds.size - 1 {
+    expect screen.shows(": 0 word pairs")
+    screen.press(down)
+  }
+}
+
+test "Enter opens a neighbor in turn" { expect open_p("\r").shows("│ bata child ~ pata leaf │") }
+
+test "Escape goes back to the same sound, with the marks kept" {
+  var screen = Screen("\t {right}\r", example.small_sounds, example.small_words)
+  screen.press(escape)
+  screen.press(" ")
+  expect screen.shows("│ ● Marked: p b │")
+}
 
 fn picked_out(written: Str, position: Size) -> Text {
   language = sound_file.parse("s\nh\nsh\né\nस\nत\n\u{94d}")

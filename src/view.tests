@@ -1,26 +1,12 @@
-import ./driver { Screen, down, end, escape, right, shift_tab }
-
-const sample_sounds = """
-  p  consonant labial stop
-  b  consonant labial stop voiced
-  m  consonant labial nasal voiced
-  t  consonant stop
-  d  consonant stop voiced
-  sh consonant fricative
-  a  voiced
-  """
-
-const sample_words = """
-  pata leaf
-  bata child
-  mata eye
-  tap
-  tab
-  pasha river
-  """
+import ./driver { Screen, down, end, right, shift_tab }
+import ./example
 
 // Types the keys, and lets any search for a shorter description finish.
-fn sample(keys: Str, sounds: Str = sample_sounds, words: Str = sample_words) -> Screen {
+fn sample(
+  keys: Str,
+  sounds: Str = example.small_sounds,
+  words: Str = example.small_words,
+) -> Screen {
   var screen = Screen(keys, sounds, words)
   screen.finish_search()
   screen
@@ -96,51 +82,8 @@ test "u narrows the sounds by the description" {
 }
 
 test "a description isn't called the shortest while the search goes on" {
-  screen = Screen("\t ", sample_sounds, sample_words)
+  screen = Screen("\t ", example.small_sounds, example.small_words)
   expect screen.shows("so far. Looking for fewer") and not screen.shows("fewest possible")
-}
-
-test "opening a sound lists its neighbors, and its pairs with the nearest" {
-  screen = sample("\t\r")
-  expect screen.shows("It tells apart 3 pairs of words. Top contrasts: b (2), m (1).")
-  expect screen.shows("│ b 1 2 ■■ [+voiced] │\n│ t 1 0 [-labial] │")
-  expect screen.shows("│ pata leaf ~ bata child │\n│ tap ~ tab │")
-}
-
-test "the pairs follow the selected neighbor" {
-  expect sample("\t\r{down}").shows("No two words differ only by one p in place of t.")
-  expect sample("\t\r{down}{down}{down}").shows("│ pata leaf ~ mata eye │")
-}
-
-test "words that differ twice aren't a pair, and the panel's sentence is true of them" {
-  screen = Screen("\t\r", words: "papa\nbaba")
-  expect screen.shows("│ No two words differ only by one p in place of b. │")
-}
-
-test "a # in a meaning is plain text, unless a space comes before it" {
-  screen = Screen("\t\r", words: "pala the note C#; a tune # check this\nbala #child")
-  expect screen.shows("│ pala the note C#; a tune ~ bala │")
-}
-
-test "a sound that's only added to a word makes no pair, and isn't said to tell nothing apart" {
-  var screen = Screen("\t{right.repeat(16)}\r", words: "pala\npalan")
-  expect screen.shows("╭ Sound n ")
-  expect screen.shows("│ No two words differ only by having another sound in its place. │")
-  for _ in 0..screen.state.inventory.sounds.size - 1 {
-    expect screen.shows(": 0 word pairs")
-    screen.press(down)
-  }
-}
-
-test "Enter opens a neighbor in turn" {
-  expect sample("\t\r\r").shows("│ bata child ~ pata leaf │")
-}
-
-test "Escape goes back to the same sound, with the marks kept" {
-  var screen = sample("\t {right}\r")
-  screen.press(escape)
-  screen.press(" ")
-  expect screen.shows("│ ● Marked: p b │")
 }
 
 type ScreenSide = Int where 1 <= it <= 90
@@ -152,7 +95,7 @@ test "no keys or clicks break the screen, at any size" (
   rows: ScreenSide,
   is_bare: Bool,
 ) {
-  (sounds, words) = if is_bare { ("a", "") } else { (sample_sounds, sample_words) }
+  (sounds, words) = if is_bare { ("a", "") } else { (example.small_sounds, example.small_words) }
   var screen = Screen("", sounds, words, (columns, rows))
   for choice in choices.first_items(40) {
     events = screen.session.active_events()
