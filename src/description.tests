@@ -62,7 +62,7 @@ test "a first description that's too long is improved" {
 }
 
 // Each sound is five bits. The model tries all 243 descriptions, as bits to have and bits to lack.
-test "it agrees with trying every description" (rows: List<u8>, picks: List<u8>) {
+test "the search agrees with trying every description" (rows: List<u8>, picks: List<u8>) {
   if rows.is_empty() or picks.is_empty() { return }
   bits = rows.first_items(16).map(row => Int(row) % 32)
   marked: List<SoundId> = picks.first_items(3).map(pick => Int(pick) % bits.size)

@@ -28,7 +28,7 @@ test "a word may be in a pair at each of its positions" {
 
 type FewSounds = Int where 0 <= it < 3
 
-test "it agrees with comparing every two words" (drawn: List<List<FewSounds>>) {
+test "the pairs agree with comparing every two words" (drawn: List<List<FewSounds>>) {
   var words = Map<List<SoundId>, Word>()
   for sounds in drawn.first_items(30) {
     words[List<SoundId>.filled_by(min(sounds.size, 3), at => sounds[at])] = Word { spelling: "" }

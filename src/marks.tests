@@ -17,7 +17,7 @@ fn Screen.pairs(self) -> List<Text> {
   rows.filter(row => row.contains(" ~ ") and not row.starts_with("╭"))
 }
 
-test "case 1: a pair keeps its tones, and a tone is picked out with its letter" {
+test "a pair keeps its tones, and a tone is picked out with its letter" {
   low = tonal("\t{end}\r")
   expect low.pairs() == ["pɛ\u{300} water ~ pɛ\u{301} fire"]
   expect low.picked_out() == ["ɛ\u{300}", "ɛ\u{301}"]
@@ -27,7 +27,7 @@ test "case 1: a pair keeps its tones, and a tone is picked out with its letter" 
   expect vowel.picked_out() == ["ɛ\u{301}", "ɔ\u{301}"]
 }
 
-test "case 2: so do a dental mark and Devanagari vowel signs" {
+test "a pair keeps its dental marks and Devanagari vowel signs" {
   sounds = "t stop\nk stop back\na vowel\n\u{32a} dental"
   dental = Screen("\t\r", sounds, "t\u{32a}a one\nk\u{32a}a two\nta three\nka four")
   expect dental.pairs() == ["t\u{32a}a one ~ k\u{32a}a two", "ta three ~ ka four"]
@@ -35,43 +35,6 @@ test "case 2: so do a dental mark and Devanagari vowel signs" {
   signs = "क stop\nल liquid\n\u{941} vowel high\n\u{93e} vowel"
   screen = Screen("\t{end}\r", signs, "कुल family\nकाल time")
   expect screen.pairs() == ["काल time ~ कुल family"] and screen.picked_out() == ["का", "कु"]
-}
-
-test "case 3: a listed change keeps the tone at its end, and is saved with no circle" {
-  typed = "[+stop] > [+voiced] / _ [+vowel] \u{301}"
-  var screen = Screen("s{typed}\r{save}", "{tone_sounds}\nb stop voiced", tone_words)
-  expect screen.panel("Changes")[1..].join(" ") == "1. [+stop] > [+voiced] / _ [+vowel] ◌\u{301}"
-  expect screen.panel("Words changed")[1..]
-    == ["pɛ\u{301} → bɛ\u{301} fire", "pɔ\u{301} → bɔ\u{301} stone"]
-  expect io.read_text("changed-1.txt")
-    == "# 1. {typed}\nbɛ\u{301} fire\npɛ\u{300} water\nbɔ\u{301} stone\n"
-
-  screen.press("\u{301} > p\r")
-  expect screen.panel("Changes").last() == "2. ◌\u{301} > p"
-}
-
-test "case 3: a tone that's typed first can be seen in the line" {
-  expect tonal("s\u{301} > p").panel("New change")[1] == "◌\u{301} > p"
-}
-
-test "case 4: a tone is named among the extras, at each width" {
-  others = "e i o u aa ee ii oo uu ai au ei ou"
-  sounds = "a {others} \u{301}".words().map(vowel => "{vowel} vowel\n").join("") + "p stop"
-  lines = Screen("\t ", sounds, "", (each(80..=120), 24)).panel("Description")
-  expect lines[2] == "[+vowel]"
-  expect lines[3..].join(" ").starts_with("○ Unavoidable extras: {others} ◌\u{301} They fit")
-}
-
-test "case 5: a tone has a name wherever it's a sound by itself" {
-  var screen = tonal("\t{end}")
-  expect screen.panel("Sounds:")[2..] == ["p ɛ ɔ ◌\u{301} ◌\u{300}", "◌\u{300}: tone"]
-
-  screen.press("\r")
-  expect screen.panel("Sound ")[0] == "Sound ◌\u{300}"
-  expect screen.panel("Neighbors")[2].starts_with("◌\u{301} 1 1 ")
-  expect screen.panel("◌\u{300} ~ ◌\u{301}")[1] == "◌\u{301} differs by [+high]"
-
-  expect tonal("s[+tone +high] > [-high]\r").panel("Sounds in")[1..] == ["◌\u{301} → ◌\u{300}"]
 }
 
 // There are marks of each kind, and one with a letter after it. Unicode joins or reorders none.
@@ -155,6 +118,26 @@ test "any pair is shown whole, with just the letters of its two sounds picked ou
   expect screen.picked_out().join("").char_list().sorted() == picked.join("").char_list().sorted()
 }
 
+test "a tone is named among the extras, at each width" {
+  others = "e i o u aa ee ii oo uu ai au ei ou"
+  sounds = "a {others} \u{301}".words().map(vowel => "{vowel} vowel\n").join("") + "p stop"
+  lines = Screen("\t ", sounds, "", (each(80..=120), 24)).panel("Description")
+  expect lines[2] == "[+vowel]"
+  expect lines[3..].join(" ").starts_with("○ Unavoidable extras: {others} ◌\u{301} They fit")
+}
+
+test "a tone has a name wherever it's a sound by itself" {
+  var screen = tonal("\t{end}")
+  expect screen.panel("Sounds:")[2..] == ["p ɛ ɔ ◌\u{301} ◌\u{300}", "◌\u{300}: tone"]
+
+  screen.press("\r")
+  expect screen.panel("Sound ")[0] == "Sound ◌\u{300}"
+  expect screen.panel("Neighbors")[2].starts_with("◌\u{301} 1 1 ")
+  expect screen.panel("◌\u{300} ~ ◌\u{301}")[1] == "◌\u{301} differs by [+high]"
+
+  expect tonal("s[+tone +high] > [-high]\r").panel("Sounds in")[1..] == ["◌\u{301} → ◌\u{300}"]
+}
+
 // Returns the words as they should be shown, without the spaces between them.
 fn circled(text: Str) -> Text {
   unicode.words(text)
@@ -195,7 +178,7 @@ test "every sound and feature that's named can be seen, wherever a line wraps" (
   expect screen.read("Sounds in") == circled("p stays: its candidates are b, {names.join(", ")}")
 }
 
-test "so can every mark of a changed word, and of its meaning" (
+test "every mark of a changed word and of its meaning can be seen" (
   word: Pieces,
   meaning: Sounds,
   columns: Columns,
@@ -207,6 +190,23 @@ test "so can every mark of a changed word, and of its meaning" (
   screen = Screen("sp > 0\r", spellings.join("\n") + "\np", list, (columns + 20, 50))
   expect screen.read("Words changed") == circled("{dotted}.p → {plain} {said}")
   expect screen.read("Groups") == circled("{plain} ← {dotted}.p {said} ← {dotted} {said}")
+}
+
+test "a listed change keeps the tone at its end, and is saved with no circle" {
+  typed = "[+stop] > [+voiced] / _ [+vowel] \u{301}"
+  var screen = Screen("s{typed}\r{save}", "{tone_sounds}\nb stop voiced", tone_words)
+  expect screen.panel("Changes")[1..].join(" ") == "1. [+stop] > [+voiced] / _ [+vowel] ◌\u{301}"
+  expect screen.panel("Words changed")[1..]
+    == ["pɛ\u{301} → bɛ\u{301} fire", "pɔ\u{301} → bɔ\u{301} stone"]
+  expect io.read_text("changed-1.txt")
+    == "# 1. {typed}\nbɛ\u{301} fire\npɛ\u{300} water\nbɔ\u{301} stone\n"
+
+  screen.press("\u{301} > p\r")
+  expect screen.panel("Changes").last() == "2. ◌\u{301} > p"
+}
+
+test "a tone that's typed first can be seen in the line" {
+  expect tonal("s\u{301} > p").panel("New change")[1] == "◌\u{301} > p"
 }
 
 // What she might type or paste before an item of a change.
@@ -221,7 +221,7 @@ table Gap   | text: Str {
 
 type Items = List<(Gap, Sound)> where it.size <= 6
 
-test "so can every item of a change, in the line, in the list or in a refusal" (
+test "every item of a change can be seen, in the line, in the list or in a refusal" (
   indent: Gap?,
   target: Sound,
   items: Items,
@@ -276,7 +276,7 @@ test "a Hangul vowel or final consonant can be seen, in its syllable or by itsel
     == "\u{115f}\u{1160}\u{11a8} is deleted"
 }
 
-test "so can each letter or mark in Unicode that takes no room" {
+test "each letter or mark in Unicode that takes no room can be seen" {
   ranges = unicode.category_ranges(each("L", "M")) else panic("Unicode has letters and marks")
   for range in ranges.chunks(2) {
     for code in range[0]..=range[1] {

@@ -72,7 +72,7 @@ test "every difference can be read in full, however long its name" (
   check_differences(differences, has_pair)
 }
 
-test "so can each of a thousand" {
+test "each of a thousand differences can be read in full" {
   thousand =
     List.filled_by(1000, at => Difference { is_of_b: at % 2 == 0, parts: 1, is_wide: false })
   check_differences(thousand, each(false, true))
@@ -103,11 +103,14 @@ type SoundCount = Int where 1 <= it <= 40
 type PrefixSize = Int where 0 <= it <= 30
 
 // Longer spellings leave fewer tiles in each row.
-test "it reaches them however the sounds fall into rows" (count: SoundCount, size: PrefixSize) {
+test "the cursor reaches each sound and neighbor, however the sounds fall into rows" (
+  count: SoundCount,
+  size: PrefixSize,
+) {
   _ = check_sounds_and_neighbors(numbered("s".repeat(size), count))
 }
 
-test "it reaches each of 100 features, and each sound that's left once they're all chosen" {
+test "the cursor reaches each of 100 features, and each sound that's left once all are chosen" {
   (features, spellings) = (numbered("feature", 100), numbered("s", 100))
   sign = each("+", "-")
   terms = features.map(name => "{sign}{name}").join(" ")
@@ -196,18 +199,22 @@ test "the keys reach each of 102 changes, 100 sounds, 99 changed words and 99 gr
   check_changes_screen(100, 1, "a meaning")
 }
 
-test "each of those can be read in full, even if it's taller than its panel" {
+test "a change, sound, word or group can be read in full, even if it's taller than its panel" {
   check_changes_screen(3, 24, numbered("meaning", 60).join(" "))
 }
 
 type FewSounds = Int where 1 <= it <= 6
 type MeaningWords = Int where 0 <= it <= 12
 
-test "they can be read however they wrap" (count: FewSounds, parts: NameParts, size: MeaningWords) {
+test "changes, sounds, words and groups can be read in full, however they wrap" (
+  count: FewSounds,
+  parts: NameParts,
+  size: MeaningWords,
+) {
   check_changes_screen(count, parts, numbered("meaning", size).join(" "))
 }
 
-test "so can each of 300 candidates, and each word of a group of 300" {
+test "each of 300 candidates can be read, and each word of a group of 300" {
   spellings = numbered("s", 300)
   var screen = Screen("sp > [-stop]\r", "p stop\n{spellings.join("\n")}", spellings.join("\n"))
   screen.check_list("selected", "Sounds in", ["p stays: its candidates are {spellings.join(", ")}"])
@@ -215,7 +222,7 @@ test "so can each of 300 candidates, and each word of a group of 300" {
   screen.check_list("groups", "Groups", ["∅ ← {spellings.join(" ← ")}"])
 }
 
-test "so can a meaning in wide letters" {
+test "a long meaning in wide letters can be read in full" {
   meaning = numbered("音", 200).join("")
   var screen = Screen("sp > b\r", words: "pa {meaning}")
   screen.check_list("words", "Words changed", ["pa → ba {meaning}"])

@@ -9,7 +9,7 @@ with Fs, Disk, FileInfo, FileControl = FakeDisk.new()
 // Returns the row above the help.
 fn Screen.notice(self) -> Text { @text().lines()[22].trim() }
 
-test "the key that's named saves from any panel, and leaves the rest as it was" {
+test "Ctrl-S is named in the help, saves from any panel, and leaves the rest as it was" {
   var screen = Screen("sp > b\rxyz\r" + "\t".repeat(each(0..5)), words: "pa leaf")
   expect screen.text().lines()[23]
     == "tab panel  ctrl+s save words  ctrl+r take back the last change  escape back"
@@ -22,7 +22,7 @@ test "the key that's named saves from any panel, and leaves the rest as it was" 
   expect screen.session.focused_name() == focus
 }
 
-test "it doesn't save from the other screens" {
+test "Ctrl-S doesn't save from the other screens" {
   var screen = Screen("sp > b\r")
   screen.press(escape)
   screen.press("{save}\t\r{save}")
@@ -36,7 +36,7 @@ test "the file isn't named any longer once the list is another, or the screen wa
   expect screen.text().contains("New change") and not screen.text().contains("Saved")
 }
 
-test "saving, cases 1 and 2: the later language loads, and a second save gets a second file" {
+test "the later language loads, and a second save gets a second file" {
   voicing = "[+stop -voiced] > [+voiced] / [+vowel] _ [+vowel]"
   var screen = Screen("s{voicing}\r{save}")
   expect screen.notice() == "Saved as changed-1.txt."
@@ -59,19 +59,19 @@ test "saving, cases 1 and 2: the later language loads, and a second save gets a 
   expect second.lines().has("chim seed") and second.lines().has("chim bird")
 }
 
-test "saving, case 3: dots, meanings and comments" {
+test "a saved list has the dots that it needs and every meaning, but none of her comments" {
   _ = Screen("sa > 0 / s _ h\r{save}", words: "sahu wind\npa.la leaf # check\nshu\npala page")
   expect io.read_text("changed-1.txt")
     == "# 1. a > 0 / s _ h\ns.hu wind\npa.la leaf\npa.la page\nshu\n"
 }
 
-test "saving, case 4: a change that's only typed doesn't count" {
+test "a change that's only typed isn't saved" {
   screen = Screen("sh > 0 / _ #\rp > b\t{save}", words: "pah the note C#; a tune")
   expect io.read_text("changed-1.txt") == "# 1. h > 0 / _ #\npa the note C#; a tune\n"
   expect screen.has_line("p > b")
 }
 
-test "saving, case 5: with nothing to save, it says why" {
+test "with nothing to save, the screen says why" {
   expect Screen("s{each("", "p > b")}{save}").notice()
     == "Not saved: there are no changes in the list."
   expect Screen("sp > b\r{save}", words: "").notice() == "Not saved: no words are loaded."
@@ -79,7 +79,7 @@ test "saving, case 5: with nothing to save, it says why" {
   expect Fs.files.is_empty()
 }
 
-test "saving, case 6: the folder can't be written to" {
+test "a folder that can't be written to is reported, and a later save still works" {
   file_details.chmod(".", 0o555)
   var screen = Screen("sp > b\r{save}")
   expect screen.notice() == "Not saved: can't write ./changed-1.txt: access is denied"
@@ -101,18 +101,18 @@ test "meanings keep their joiners when they're saved, and when they're saved aga
   expect io.read_text("changed-2.txt") == "# 1. p > b\nbala {want}\nsau {farmer}\n"
 }
 
-test "other invisible characters aren't saved, and don't hide a comment" {
+test "invisible characters outside a meaning aren't saved, and don't hide a comment" {
   words = "\u{feff}pa\u{ad}la leaf\npim\u{200b} \u{200b}drop\npin \u{200b}# check\nping \u{200c}"
   _ = Screen("sp > b\r{save}", words: words)
   expect io.read_text("changed-1.txt") == "# 1. p > b\nbala leaf\nbim drop\nbin\nbing\n"
 }
 
-test "it says how many words had no sounds left" {
+test "the screen says how many saved words had no sounds left" {
   expect Screen("sh > 0\r{save}", words: "h breath\nh sigh\nhh\nha").notice()
     == "Saved as changed-1.txt. 2 words with no sounds left went into comments."
 }
 
-test "it says so if it can't tell whether the file was saved" {
+test "the screen says so if it can't tell whether the file was saved" {
   Fs.syncs_before_failure = 1
   expect Screen("sp > b\r{save}").text().contains("Perhaps not saved as changed-1.txt")
 }

@@ -26,7 +26,7 @@ fn without_drafts() -> List<(Text, Text)> {
   files().filter(((name, _)) => not name.starts_with("."))
 }
 
-test "it takes the first free name, and leaves the other files alone" {
+test "a save takes the first free name, and leaves the other files alone" {
   Fs.files["changed-1.txt"] = []
   Fs.files["changed-3.txt"] = copy "mine".bytes
   expect save_with(["p > b"]) == saved_as("changed-2.txt")
@@ -51,7 +51,7 @@ test "changes that alter no word are saved too" {
   expect files() == [("changed-1.txt", "# 1. b > p\npa leaf\n")]
 }
 
-test "it counts the words that have no sounds left" {
+test "a save counts the words that have no sounds left" {
   expect save_with(["p > 0"], "p one\np two\npp\npa") is :saved(_, 2)
 }
 

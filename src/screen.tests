@@ -371,15 +371,17 @@ fn dense_language() -> Language {
   }
 }
 
-test "a language with many pairs agrees too" {
+test "the screen agrees with the rules for a language with many pairs" {
   check_steps(dense_language(), [:mark(0, 3), :open(each(0..6), 1), :use_description, :open(0, 0)])
 }
 
-test "so do changes to that language, which make many groups" (edits: Edits) {
+test "the screen agrees with the rules for changes that make many groups" (edits: Edits) {
   check_steps(dense_language(), [:try_changes(edits), :try_changes([:save])])
 }
 
-test "a bare mark agrees too, first in a word or on a letter" (edits: Edits) {
+test "the screen agrees with the rules for a bare mark, first in a word or on a letter" (
+  edits: Edits,
+) {
   language = Language {
     sounds: dense_language().sounds + [[false, true, false, true]],
     drawn_words: [[6, 3], [5, 3], [6, 6], [2, 6], [2, 3], [4, 6], [2, 6, 6], [2, 5, 6], [6]],
@@ -389,7 +391,7 @@ test "a bare mark agrees too, first in a word or on a letter" (edits: Edits) {
 }
 
 // Drawn languages seldom need more than two.
-test "a description with every feature agrees too" {
+test "the screen agrees with the rules for a description with every feature" {
   sounds = List.filled_by(5, sound => [sound == 1, sound == 2, sound == 3, sound == 4])
   check_steps(Language { sounds, drawn_words: [] }, [:mark(0, 0), :use_description])
 }

@@ -46,7 +46,7 @@ test "a comma doesn't join features to a spelling" {
   ]
 }
 
-test "nor does a semicolon, though a spelling may have a colon" {
+test "a semicolon doesn't join features to a spelling, though a spelling may have a colon" {
   expect mistakes("p;labial;stop\na: vowel long\nt; stop") == [
     "1: p;labial;stop has a semicolon, but a spelling needs a space after it",
     "3: t; has a semicolon, but a spelling needs a space after it",

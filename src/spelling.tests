@@ -15,7 +15,7 @@ test "a long spelling gives way if the rest couldn't be read after it" {
   expect split_by("t ts sh a", "tsatsha") == "ts a t sh a"
 }
 
-test "it says how far a bad word could be read" {
+test "a refusal says how far the word could be read" {
   expect split_by("sh a", "shaxa") fails Unspellable { at: 3 }
   expect split_by("sh a", "sa") fails Unspellable { at: 0 }
 }
@@ -38,7 +38,7 @@ fn readings(spellings: [Text], word: Str) -> List<List<Text>> {
   found
 }
 
-test "of all the readings, it takes the one whose long sounds come earliest" (
+test "of all the readings, the one whose long sounds come earliest is taken" (
   mask: u8,
   letters: List<Letter>,
 ) {

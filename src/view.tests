@@ -36,7 +36,7 @@ test "each feature shows how many of the remaining sounds have it" {
   expect sample("{down}+").shows("│ voiced 2 │")
 }
 
-test "it says when no sound is left" {
+test "the Sounds panel says when no sound is left" {
   expect sample("-{down}+").shows("No sound fits all of those features.")
 }
 
