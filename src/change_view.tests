@@ -26,6 +26,15 @@ test "with no marks the line starts empty, whatever was left in it" {
   expect screen.has_line("") and screen.sounds() == ["There are no changes yet."]
 }
 
+test "with every sound marked the line starts from [], and Ctrl-R has nothing to put there" {
+  var screen = Screen("as")
+  expect screen.has_line("[] > ")
+  screen.press(take_back)
+  expect screen.has_line("[] > ")
+  screen.press("[+voiced]\r")
+  expect screen.words()[0] == "33 of 66" and screen.groups()[0] == "12"
+}
+
 test "Enter adds to a numbered list, which Esc keeps" {
   var screen = Screen("sp > b\rh > 0\r")
   screen.press(escape)

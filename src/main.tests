@@ -76,6 +76,20 @@ test "a semicolon or a # in a spelling, or a # in a feature, is a mistake" {
   ]
 }
 
+test "a bad line gets just its first mistake, with no circle, and the words aren't read" {
+  sounds = "p stop\na.b,c;d# x\na,b;c# x\na;b# x\na.b,c;d# x\n\u{301} tone\n\u{301} high\n"
+  Fs.files["sounds.txt"] = copy sounds.bytes
+  Fs.files["words.txt"] = copy "zzz\n".bytes
+  expect main() == 1
+  expect Log.lines == [
+    "sounds.txt:2: a.b,c;d# has a dot, which is kept for separating sounds",
+    "sounds.txt:3: a,b;c# has a comma, but a spelling needs a space after it",
+    "sounds.txt:4: a;b# has a semicolon, but a spelling needs a space after it",
+    "sounds.txt:5: the sound a.b,c;d# is listed twice",
+    "sounds.txt:7: the sound \u{301} is listed twice",
+  ]
+}
+
 test "a file with no sounds is refused" {
   Fs.files["sounds.txt"] = copy "# Nothing yet\n".bytes
   expect main() == 1 and Log.lines == ["sounds: sounds.txt lists no sounds"]

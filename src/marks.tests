@@ -138,6 +138,14 @@ test "a tone has a name wherever it's a sound by itself" {
   expect tonal("s[+tone +high] > [-high]\r").panel("Sounds in")[1..] == ["◌\u{301} → ◌\u{300}"]
 }
 
+test "a feature that begins with a mark has a circle, unless the mark is on its sign" {
+  var screen = Screen("+", "p \u{301}x\nb stop", "")
+  expect screen.panel("Features")[1] == "+ ◌\u{301}x 1"
+  expect screen.panel("Sounds:")[..3] == ["Sounds: 1 of 2", "[+\u{301}x]", "p"]
+  screen.press("\t\r")
+  expect screen.panel("p ~ b")[1] == "b differs by [+stop -\u{301}x]"
+}
+
 // Returns the words as they should be shown, without the spaces between them.
 fn circled(text: Str) -> Text {
   unicode.words(text)

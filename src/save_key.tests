@@ -101,6 +101,16 @@ test "meanings keep their joiners when they're saved, and when they're saved aga
   expect io.read_text("changed-2.txt") == "# 1. p > b\nbala {want}\nsau {farmer}\n"
 }
 
+test "meanings that differ only in a joiner look the same, and are both saved" {
+  var screen = Screen("\t\r", words: "pa o\u{200c}x\npa ox\npa o\u{200c}x\nba")
+  expect screen.panel("p ~ b")[2..] == ["pa ox; ox ~ ba"] and screen.text().contains("pa  ox; ox")
+  screen.press(escape)
+  screen.press("sp > b\r{save}")
+  expect screen.panel("Words changed")[1..] == ["pa → ba ox; ox"]
+  expect screen.text().contains("pa → ba  ox; ox")
+  expect io.read_text("changed-1.txt") == "# 1. p > b\nba o\u{200c}x\nba ox\nba\n"
+}
+
 test "invisible characters outside a meaning aren't saved, and don't hide a comment" {
   words = "\u{feff}pa\u{ad}la leaf\npim\u{200b} \u{200b}drop\npin \u{200b}# check\nping \u{200c}"
   _ = Screen("sp > b\r{save}", words: words)
@@ -110,6 +120,16 @@ test "invisible characters outside a meaning aren't saved, and don't hide a comm
 test "the screen says how many saved words had no sounds left" {
   expect Screen("sh > 0\r{save}", words: "h breath\nh sigh\nhh\nha").notice()
     == "Saved as changed-1.txt. 2 words with no sounds left went into comments."
+}
+
+test "a word of a sound spelled ∅ is grouped and saved apart from those with no sounds left" {
+  screen = Screen("sh > 0\r{save}", "h breath\n∅ null", "h one\nhh two\n∅ three\nh∅ four")
+  expect screen.panel("Words changed")[0] == "Words changed: 3 of 4"
+  expect screen.panel("Groups").join("|")
+    == "Groups that sound alike: 2|∅|← h one|← hh two|∅|← ∅ three|← h∅ four"
+  expect screen.notice()
+    == "Saved as changed-1.txt. 2 words with no sounds left went into comments."
+  expect io.read_text("changed-1.txt") == "# 1. h > 0\n# h → ∅ one\n# hh → ∅ two\n∅ three\n∅ four\n"
 }
 
 test "the screen says so if it can't tell whether the file was saved" {

@@ -14,6 +14,18 @@ test "opening a sound lists its neighbors, and its pairs with the nearest" {
   expect screen.shows("│ pata leaf ~ bata child │\n│ tap ~ tab │")
 }
 
+test "the summary names only four contrasts, though a fifth has as many pairs" {
+  var screen = Screen("\t\r")
+  expect screen.panel("Sound p")[1]
+    == "It tells apart 16 pairs of words. Top contrasts: b (3), t (2), k (2), s (2)."
+
+  for _ in 0..27 {
+    if not screen.shows("╭ p ~ sh:") { screen.press(down) }
+  }
+
+  expect screen.panel("p ~ sh")[0] == "p ~ sh: 2 word pairs"
+}
+
 test "the pairs follow the selected neighbor" {
   expect open_p("{down}").shows("No two words differ only by one p in place of t.")
   expect open_p("{down}{down}{down}").shows("│ pata leaf ~ mata eye │")
@@ -40,6 +52,13 @@ test "a sound that's only added to a word makes no pair, and isn't said to tell 
 }
 
 test "Enter opens a neighbor in turn" { expect open_p("\r").shows("│ bata child ~ pata leaf │") }
+
+test "one Escape leaves an opened neighbor, with the cursor still on the first sound" {
+  var screen = Screen("\t\r{down}\r")
+  expect screen.panel("Sound ")[0] == "Sound t"
+  screen.press(escape)
+  expect screen.panel("Sounds:").last() == "p: consonant labial stop"
+}
 
 test "Escape goes back to the same sound, with the marks kept" {
   var screen = Screen("\t {right}\r", example.small_sounds, example.small_words)
