@@ -4,14 +4,12 @@ import extra/term_ui as ui
 import extra/tui { Run, Style }
 import ./app { App }
 import ./change { Change, Fate }
+import ./display { muted }
 import ./effects { Effects, Outcome }
 import ./inventory { Inventory, SoundId }
 import ./legible
-import ./lexicon { Word }
 import ./saving
-import ./word_file
 
-const muted = Style { dim: true }
 const new_style = Style { bold: true }
 const stuck_style = Style { color: :yellow }
 const refused_style = Style { color: :red }
@@ -72,7 +70,7 @@ fn line_panel(edit app: App) {
     })
 
     if app.refusal is some(reason) {
-      ui.text("Not added: {legible.text(reason)}", refused_style)
+      ui.text("Not added: {display.typed(reason)}", refused_style)
     } else {
       ui.label("Type TARGET > RESULT, or TARGET > RESULT / BEFORE _ AFTER, and press Enter.", muted)
     }
@@ -105,7 +103,7 @@ fn changes_panel(app: App) {
         line == signed_decimal(at + 1) + ". " + legible.text(app.changes[at].line)
       }
 
-      ui.text("{at + 1}. {legible.text(app.changes[at].line)}")
+      ui.text("{at + 1}. {display.typed(app.changes[at].line)}")
     })
   })
 }
@@ -131,7 +129,7 @@ fn sounds_panel(app: App, effects: Effects) {
 fn why_no_sounds(inventory: Inventory, last: Change?) -> Text {
   match last?.action {
     none => "There are no changes yet."
-    some(:insert(sound)) => "{inventory.name(sound)} is inserted."
+    some(:insert(sound)) => "{display.sound(inventory, sound)} is inserted."
     some(:delete(_) | :replace(_, _)) => "TARGET selects no sound."
   }
 }
@@ -142,14 +140,15 @@ fn fate_row(inventory: Inventory, sound: SoundId, fate: Fate) {
 }
 
 fn fate_text(inventory: Inventory, sound: SoundId, fate: Fate) -> Text {
-  name = inventory.name(sound)
+  name = display.sound(inventory, sound)
   match fate {
     :deleted => "{name} is deleted"
-    :becomes(other) => "{name} → {inventory.name(other)}"
+    :becomes(other) => "{name} → {display.sound(inventory, other)}"
     :fits_already => "{name} stays: it fits already"
     :no_match => "{name} stays: no sound matches"
     :several(candidates) => {
-      "{name} stays: its candidates are {candidates.map(other => inventory.name(other)).join(", ")}"
+      names = candidates.map(other => display.sound(inventory, other))
+      "{name} stays: its candidates are {names.join(", ")}"
     }
   }
 }
@@ -173,9 +172,9 @@ fn words_panel(app: App, effects: Effects) {
 fn word_row(app: App, outcome: Outcome) {
   word = app.lexicon.words[outcome.before]
   ui.styled_text([
-    Run { text: "{legible.text(word.spelling)} → " },
-    Run { text: new_spelling(app.inventory, outcome), style: new_style },
-    meanings_run(word),
+    Run { text: "{display.word(word)} → " },
+    Run { text: display.changed_word(app.inventory, outcome.after), style: new_style },
+    display.meanings(word),
   ])
 }
 
@@ -195,25 +194,13 @@ fn groups_panel(app: App, effects: Effects) {
 
 // A group's first word has the way that they all sound now above it.
 fn member_row(app: App, outcome: Outcome, is_first: Bool) {
-  if is_first { ui.text(new_spelling(app.inventory, outcome), new_style) }
+  if is_first {
+    ui.text(display.changed_word(app.inventory, outcome.after), new_style)
+  }
+
   word = app.lexicon.words[outcome.before]
   ui.row(() => {
     ui.label("← ", muted, width: :fixed(2))
-    ui.styled_text([Run { text: legible.text(word.spelling) }, meanings_run(word)], width: :fill)
+    ui.styled_text([Run { text: display.word(word) }, display.meanings(word)], width: :fill)
   })
-}
-
-fn new_spelling(inventory: Inventory, outcome: Outcome) -> Text {
-  if outcome.after.is_empty() {
-    "∅"
-  } else {
-    legible.text(word_file.write(outcome.after, inventory))
-  }
-}
-
-fn meanings_run(word: Word) -> Run {
-  Run {
-    text: if word.meanings.is_empty() { "" } else { legible.text("  {word.meanings.join("; ")}") },
-    style: muted,
-  }
 }

@@ -1,6 +1,4 @@
 // A language's sounds and their features.
-import unicode
-import ./legible
 
 // Positions in an Inventory's two lists.
 pub type SoundId = Size
@@ -48,14 +46,6 @@ pub fn Inventory.select(self, choices: [Choice]) -> List<SoundId> {
 }
 
 pub fn Inventory.spelling(self, sound: SoundId) -> Str { @sounds[sound].spelling }
-
-// Returns the spelling as the screen shows it.
-pub fn Inventory.name(self, sound: SoundId) -> Text { legible.text(@sounds[sound].spelling) }
-
-// Returns how many columns the widest name takes.
-pub fn Inventory.name_width(self) -> Int {
-  @sounds.map(sound => unicode.display_width(legible.text(sound.spelling))).max() else 0
-}
 
 pub fn Inventory.feature_names(self, sound: SoundId) -> List<Text> {
   claim result == range_list(0, @features.size)

@@ -3,17 +3,17 @@ import extra/term_ui as ui
 import extra/tui { Run, Style }
 import ./app { App, OpenSound }
 import ./contrasts { Neighbor }
+import ./display { muted }
 import ./inventory { Inventory, SoundId, are_feature_names, reads_as }
 import ./legible
 import ./lexicon { Pair }
 
-const muted = Style { dim: true }
 const contrast_style = Style { color: :yellow, bold: true, underline: true }
 const bar_width = 8
 
 pub fn show(edit app: App, opened: OpenSound) {
-  name = app.inventory.name(opened.sound)
-  features = legible.text(app.inventory.feature_names(opened.sound).join(" "))
+  name = display.sound(app.inventory, opened.sound)
+  features = display.features_of(app.inventory, opened.sound)
   ui.panel("Sound {name}", height: :at_most(7), padding: (1, 0), () => {
     ui.text(summary(app, opened), Style { bold: true })
     ui.text(if features.is_empty() { "It has none of the features." } else { features })
@@ -44,7 +44,8 @@ fn summary(app: App, opened: OpenSound) -> Text {
 
   counts = opened.neighbors.map(neighbor => (neighbor.sound, neighbor.pairs.size))
   busiest = counts.filter(((_, count)) => count > 0).sorted_by(((_, count)) => -count)
-  named = busiest.first_items(4).map(((sound, count)) => "{app.inventory.name(sound)} ({count})")
+  named = busiest.first_items(4)
+    .map(((sound, count)) => "{display.sound(app.inventory, sound)} ({count})")
   "It tells apart {total.with_noun("pair", "pairs")} of words. Top contrasts: {named.join(", ")}."
 }
 
@@ -55,7 +56,7 @@ fn neighbors_panel(edit app: App, opened: OpenSound) {
 
   most_pairs = opened.neighbors.map(neighbor => neighbor.pairs.size).max() else 0
   columns = [
-    ui.TableColumn { title: "Sound", width: :fixed(max(app.inventory.name_width(), 5)) },
+    ui.TableColumn { title: "Sound", width: :fixed(max(display.sound_width(app.inventory), 5)) },
     ui.TableColumn { title: "Distance", width: :fixed(8), align: :right },
     ui.TableColumn { title: "Pairs", width: :fixed(6), align: :right },
     ui.TableColumn { title: "", width: :fixed(bar_width) },
@@ -92,7 +93,7 @@ fn neighbor_cell(inventory: Inventory, neighbor: Neighbor, column: Size, most_pa
 
   count = neighbor.pairs.size
   match column {
-    0 => ui.label(inventory.name(neighbor.sound), Style { bold: true })
+    0 => ui.label(display.sound(inventory, neighbor.sound), Style { bold: true })
     1 => ui.label("{neighbor.differences.size}", align: :right)
     2 => ui.label("{count}", Style { dim: count == 0 }, align: :right)
     3 => ui.label(bar(count, most_pairs), Style { color: :yellow })
@@ -119,8 +120,8 @@ fn pairs_panel(app: App, sound: SoundId, neighbor: Neighbor) {
   claim before ui.scroll_list(count: count) { count == 1 + neighbor.pairs.size }
   claim ui.scroll_list called
 
-  first = app.inventory.name(sound)
-  second = app.inventory.name(neighbor.sound)
+  first = display.sound(app.inventory, sound)
+  second = display.sound(app.inventory, neighbor.sound)
   count = neighbor.pairs.size
   title = "{first} ~ {second}: {count.with_noun("word pair", "word pairs")}"
   ui.panel(title, height: :percent(35), padding: (1, 0), () => {
@@ -161,11 +162,11 @@ fn word_runs(app: App, sounds: [SoundId], position: Size) -> List<Run> {
     end = start + app.inventory.spelling(sound).size
   }
 
-  (before, picked_out, after) = legible.cut_around(word.spelling, start, end)
+  (before, picked_out, after) = display.word_around(word, start, end)
   [
-    Run { text: legible.text(before) },
-    Run { text: legible.text(picked_out), style: contrast_style },
-    Run { text: legible.text(after) },
-    Run { text: legible.text("  {word.meanings.join("; ")}"), style: muted },
+    Run { text: before },
+    Run { text: picked_out, style: contrast_style },
+    Run { text: after },
+    display.meanings(word),
   ]
 }

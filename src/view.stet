@@ -1,15 +1,14 @@
 // What the screen shows, and what each key does.
-import unicode
 import extra/term_ui as ui
 import extra/tui { Run, Style }
 import ./app { App }
 import ./change_view
 import ./description { Description }
+import ./display { muted }
 import ./inventory { Choice, FeatureId, Inventory, SoundId, are_feature_names, reads_as }
 import ./legible
 import ./sound_view
 
-const muted = Style { dim: true }
 const marked_style = Style { color: :green, bold: true }
 const extra_style = Style { color: :yellow }
 const why_extras = "They fit everything that the marked sounds share."
@@ -65,10 +64,7 @@ fn overview(edit app: App) {
 }
 
 // Leaves room for the border, a sign and a count around the longest name.
-fn features_width(inventory: Inventory) -> Size {
-  max(inventory.features.map(name => unicode.display_width(legible.text(name))).max() else 0, 8)
-    + 11
-}
+fn features_width(inventory: Inventory) -> Size { max(display.feature_width(inventory), 8) + 11 }
 
 fn features_panel(edit app: App, width: Size) {
   // The list has every feature, and the cursor goes wherever the list puts it.
@@ -101,7 +97,7 @@ fn feature_row(app: App, feature: FeatureId, shown: [SoundId]) {
     none => Style { dim: count == 0 }
   }
 
-  name = legible.text(app.inventory.features[feature])
+  name = display.feature(app.inventory, feature)
   ui.row(gap: 1, () => {
     ui.label("{choice?.sign() else " "} {name}", style, width: :fill)
     ui.label("{count}", muted)
@@ -136,8 +132,9 @@ fn sounds_panel(edit app: App, width: Size) {
     })
 
     if app.sound_at_cursor() is some(sound) {
-      features = legible.text(app.inventory.feature_names(sound).join(" "))
-      ui.column(height: :at_most(3), () => ui.text("{app.inventory.name(sound)}: {features}"))
+      name = display.sound(app.inventory, sound)
+      features = display.features_of(app.inventory, sound)
+      ui.column(height: :at_most(3), () => ui.text("{name}: {features}"))
       if ui.is_pressed(:char(' '), help: "mark") { app.toggle_mark(sound) }
       if ui.is_pressed(:enter, help: "open") { app.open(sound) }
     } else {
@@ -160,7 +157,7 @@ fn sound_tile(app: App, sound: SoundId) {
     tile == mark + legible.text(app.inventory.sounds[sound].spelling)
   }
 
-  name = app.inventory.name(sound)
+  name = display.sound(app.inventory, sound)
   if app.is_marked(sound) {
     ui.label("●{name}", marked_style)
   } else if app.is_extra(sound) {
@@ -173,7 +170,7 @@ fn sound_tile(app: App, sound: SoundId) {
 // Returns how many of the widest sound fit across a panel.
 fn tiles_across(inventory: Inventory, panel_width: Size) -> ui.GridColumns {
   // The border, padding and scrollbar take 5 columns, and each tile has 3 around its name.
-  ((panel_width - 5) / (inventory.name_width() + 3)).clamp(1, 12)
+  ((panel_width - 5) / (display.sound_width(inventory) + 3)).clamp(1, 12)
 }
 
 fn description_panel(app: App) {
@@ -272,5 +269,5 @@ fn description_text(inventory: Inventory, current: Description) {
 fn names(inventory: Inventory, sounds: [SoundId]) -> Text {
   claim result == listed(inventory, sounds)
 
-  sounds.map(sound => inventory.name(sound)).join(" ")
+  sounds.map(sound => display.sound(inventory, sound)).join(" ")
 }
