@@ -1,11 +1,11 @@
 // The Changes screen: a line to type a change in, the list of changes, and what they do.
-import unicode
 import extra/term_ui as ui
 import extra/tui { Run, Style }
 import ./app { App }
 import ./change { Change, Fate }
 import ./display { muted }
 import ./effects { Effects, Outcome }
+import ./input_marks
 import ./inventory { Inventory, SoundId }
 import ./legible
 import ./saving
@@ -62,10 +62,8 @@ fn save_text(report: saving.Report) -> Text {
 
 fn line_panel(edit app: App) {
   ui.panel("New change", height: :at_most(7), padding: (1, 0), () => {
-    // The input drops a mark that has nothing to sit on, and a circle in its value would be typed
-    // text. So the line's first marks are drawn beside it, and any others that it drops, below it.
     ui.row(() => {
-      ui.label(legible.text(split_undrawn(app.line).0))
+      ui.label(input_marks.in_front(app.line))
       if ui.text_input("line", edit app.line) { app.add_change() }
     })
 
@@ -75,20 +73,8 @@ fn line_panel(edit app: App) {
       ui.label("Type TARGET > RESULT, or TARGET > RESULT / BEFORE _ AFTER, and press Enter.", muted)
     }
 
-    if hides_a_mark(split_undrawn(app.line).1) {
-      ui.text("With its marks: {unicode.words(legible.text(app.line)).join(" ")}")
-    }
+    if input_marks.repeated_line(app.line) is some(line) { ui.text("With its marks: {line}") }
   })
-}
-
-// Splits off whatever takes no room at the start of the text.
-fn split_undrawn(text: Str) -> (Str, Str) {
-  unicode.split_prefix_where(text, char => tui.display_width("{char}") == 0)
-}
-
-// The input drops a mark that follows a tab, another control character or a zero-width space.
-fn hides_a_mark(line: Str) -> Bool {
-  unicode.graphemes(line).any(cluster => not legible.text(split_undrawn(cluster).0).is_empty())
 }
 
 fn changes_panel(app: App) {

@@ -1,5 +1,5 @@
-// How each kind of the user's text is shown. The views get it only from here, so that no mark is
-// lost on the way to the screen. None of this is for saving.
+// How each kind of the user's text is shown. The views get it from here, so that no mark is lost on
+// the way to the screen. None of this is for saving.
 import unicode
 import extra/tui { Run, Style }
 import ./inventory { FeatureId, Inventory, SoundId }
