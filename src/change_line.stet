@@ -1,6 +1,7 @@
 // Reads a change as it's typed: TARGET > RESULT, and then perhaps / BEFORE _ AFTER.
 import unicode
 import ./change { Action, Change, Context, Item }
+import ./cleaning
 import ./inventory { Choice, Inventory, SoundId }
 import ./lines { BadLine }
 import ./sound_file
@@ -9,7 +10,7 @@ import ./sound_file
 pub fn parse(line: Str, inventory: Inventory) -> Change {
   claim if succeeds { change.is_of(inventory, result) }
 
-  parts = split_parts(lines.normalized(line), inventory)
+  parts = split_parts(cleaning.for_matching(line), inventory)
   first = parts.first() else fail BadLine { message: "type a change, as in TARGET > RESULT" }
   target = item_or_nothing(first, "TARGET", inventory)
   check_symbol(parts, 1, ">")

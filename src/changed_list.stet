@@ -1,4 +1,5 @@
 // Writes the words that a list of changes leaves, as a word list that the program can start on.
+import ./cleaning
 import ./effects { Outcome }
 import ./inventory { Inventory, SoundId }
 import ./lexicon { Lexicon, Word }
@@ -24,7 +25,8 @@ fn text_of(inventory: Inventory, lexicon: Lexicon, typed: [Text], words: [Outcom
   var text = ""
   for at, line in typed {
     // A pasted line end is just a space in a change, but here it would end the comment.
-    text.add("# {at + 1}. {lines.normalized(line).replace("\n", " ")}\n")
+    one_line = lines.with_lf_ends(cleaning.for_matching(line)).replace("\n", " ")
+    text.add("# {at + 1}. {one_line}\n")
   }
 
   for outcome in words {

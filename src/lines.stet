@@ -1,8 +1,8 @@
 // Finds the entries in a file that has one on each line.
 import unicode
+import ./cleaning
 
-// A line that isn't blank or a comment. `rest` keeps the invisible characters that follow its
-// visible ones, since a meaning may be spelled with them.
+// A line that isn't blank or a comment.
 pub data Entry { line_number: Int, first_word: Text, rest: Text }
 
 // What's wrong with one line.
@@ -17,31 +17,10 @@ pub data Mistakes { all: List<Mistake> }
 // line end would turn the next entry into features or a meaning. CR LF has to come before CR.
 const other_line_ends = ["\r\n", "\r", "\u{b}", "\u{c}", "\u{85}", "\u{2028}", "\u{2029}"]
 
-// Returns the text with LF for every line end, no invisible characters such as byte-order marks,
-// and each accented letter in one form, however it was typed.
-pub fn normalized(text: Str) -> Text { in_one_form(without_invisibles(text)) }
-
-// Normalizes the text, but keeps each run of invisible characters that directly follows a visible
-// one. Those can't affect where a line, a word or a comment begins.
-fn as_spelled(text: Str) -> Text {
-  var kept = "", follows_space = true
-  for char in text.chars {
-    if follows_space and unicode.is_default_ignorable(char) { continue }
-    kept.push_char(char)
-    follows_space = char.is_space()
-  }
-
-  in_one_form(kept)
-}
-
-fn without_invisibles(text: Str) -> Text {
-  unicode.split_where(text, char => unicode.is_default_ignorable(char)).join("")
-}
-
-fn in_one_form(text: Str) -> Text {
-  var normal = unicode.nfc(text)
-  for line_end in other_line_ends { normal = normal.replace(line_end, "\n") }
-  normal
+pub fn with_lf_ends(text: Str) -> Text {
+  var with_lf = copy text
+  for line_end in other_line_ends { with_lf = with_lf.replace(line_end, "\n") }
+  with_lf
 }
 
 // Returns what comes before any comment, without the spaces around it.
@@ -58,9 +37,10 @@ fn before_comment(line: Str) -> Str {
   line
 }
 
-// Returns an entry for each line that isn't blank or a comment.
-pub fn entries(text: Str) -> List<Entry> {
-  spec lines = as_spelled(text).lines()
+// Returns an entry for each line that isn't blank or a comment. The caller has cleaned the text
+// in the way that suits an entry's `rest`.
+pub fn entries(cleaned: Str) -> List<Entry> {
+  spec lines = with_lf_ends(cleaned).lines()
   claim every index, line in lines {
     content(line).is_empty() or result.has(Entry.of(index + 1, content(line)))
   }
@@ -74,8 +54,8 @@ pub fn entries(text: Str) -> List<Entry> {
   claim every at in 1..result.size { result[at - 1].line_number < result[at].line_number }
 
   var found = List<Entry>()
-  spelled = as_spelled(text)
-  for index, line in spelled.lines() {
+  text = with_lf_ends(cleaned)
+  for index, line in text.lines() {
     invariant every entry in found { entry.line_number <= index }
 
     written = content(line)
@@ -87,8 +67,9 @@ pub fn entries(text: Str) -> List<Entry> {
 
 fn Entry.of(line_number: Int, written: Str) -> Entry {
   (first_word, rest) = unicode.split_prefix_where(written, char => not char.is_space())
-  visible = unicode.nfc(without_invisibles(first_word))
-  Entry { line_number, first_word: visible, rest: unicode.trim(rest) }
+
+  // The first word is a spelling, even in a file that was cleaned for its meanings.
+  Entry { line_number, first_word: cleaning.for_matching(first_word), rest: unicode.trim(rest) }
 }
 
 pub fn Entry.mistake(self, bad: BadLine) -> Mistake {

@@ -49,7 +49,8 @@ fn expected_entries(pieces: [Piece]) -> List<Entry> {
 }
 
 test "every letter outside a comment ends up in its line's entry" (pieces: List<Piece>) {
-  expect entries(pieces.map(piece => "{piece.char}").join("")) == expected_entries(pieces)
+  text = pieces.map(piece => "{piece.char}").join("")
+  expect entries(cleaning.for_meanings(text)) == expected_entries(pieces)
 }
 
 // Returns one of Unicode's invisible characters. Each of its ranges is as likely as any other.
@@ -69,10 +70,12 @@ test "files that look the same have entries that look the same" (drawn: List<(Pi
     with_invisibles.add("{hidden}{piece.char}{hidden}{accent}")
   }
 
-  expect as_seen(entries(with_invisibles)) == as_seen(entries(plain))
+  expect as_seen(with_invisibles) == as_seen(plain)
+  expect entries(cleaning.for_matching(with_invisibles)) == as_seen(plain)
 }
 
 // What follows the first word may be a meaning, which keeps some invisible characters.
-fn as_seen(found: [Entry]) -> List<Entry> {
-  found.map(entry => Entry { ..entry, rest: normalized(entry.rest) })
+fn as_seen(text: Str) -> List<Entry> {
+  found = entries(cleaning.for_meanings(text))
+  found.map(entry => Entry { ..entry, rest: cleaning.for_matching(entry.rest) })
 }

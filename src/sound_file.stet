@@ -3,6 +3,7 @@
 part sound_file_proofs
 
 import unicode
+import ./cleaning
 import ./inventory { FeatureId, Inventory, Sound }
 import ./lines { BadLine, Entry, Mistake, Mistakes }
 
@@ -71,7 +72,7 @@ spec fn bad_lines(entries: [Entry], count: Int) -> [Int] {
 }
 
 pub fn parse(text: Str) -> Inventory {
-  spec listed = lines.entries(text)
+  spec listed = lines.entries(cleaning.for_matching(text))
   claim succeeds == every at in 0..listed.size { is_good(listed, at) }
 
   // Each line gives one sound, which has just the features of that line.
@@ -91,7 +92,7 @@ pub fn parse(text: Str) -> Inventory {
   // `spellings` has those of bad lines too, so that a repeat of one is reported in the same run.
   var sounds = List<Sound>(), spellings = Set<Text>(), feature_ids = Map<Text, FeatureId>()
   var mistakes = List<Mistake>()
-  entries = lines.entries(text)
+  entries = lines.entries(cleaning.for_matching(text))
   for at, entry in entries {
     invariant are_numbered(feature_ids)
     invariant every spelling: Text {
@@ -146,7 +147,7 @@ fn parse_sound(entry: Entry, is_repeat: Bool, edit feature_ids: Map<Text, Featur
 }
 
 pub fn feature_words(text: Str) -> List<Text> {
-  unicode.words(lines.normalized(text).replace(",", " ").replace(";", " ")).map(word => copy word)
+  unicode.words(text.replace(",", " ").replace(";", " ")).map(word => copy word)
 }
 
 // Gives the next id to each feature that hasn't been seen before.

@@ -1,5 +1,6 @@
 // Reads the word list, and writes a word as the list would have it. Each line is a word and then
 // any meaning, as in "shala river".
+import ./cleaning
 import ./inventory { Inventory, SoundId }
 import ./lexicon { Lexicon, Word }
 import ./lines { BadLine, Entry, Mistake, Mistakes }
@@ -26,7 +27,7 @@ spec fn are_from(words: Map<List<SoundId>, Word>, entries: [Entry], inventory: I
 }
 
 pub fn parse(text: Str, inventory: Inventory) -> Lexicon {
-  spec listed = lines.entries(text)
+  spec listed = lines.entries(cleaning.for_meanings(text))
   claim succeeds == every entry in listed { is_word(entry.first_word, inventory) }
 
   // No word or meaning is dropped, and none is made up.
@@ -42,7 +43,7 @@ pub fn parse(text: Str, inventory: Inventory) -> Lexicon {
   }
 
   var words = Map<List<SoundId>, Word>(), mistakes = List<Mistake>()
-  entries = lines.entries(text)
+  entries = lines.entries(cleaning.for_meanings(text))
   for at, entry in entries {
     invariant every earlier in entries[..at] {
       if is_word(earlier.first_word, inventory) { is_kept(words, earlier, inventory) }
@@ -163,11 +164,11 @@ fn longest_run(sounds: [SoundId], inventory: Inventory) -> Size {
   count
 }
 
-// The text is normalized as a file is, since that may join a letter and an accent that follows it.
+// The text is cleaned as a listed word is, since that may join a letter and an accent that follows
+// it.
 fn needs_no_dot(sounds: [SoundId], inventory: Inventory) -> Bool {
-  read_back = spelling.split(inventory, lines.normalized(letters_of(sounds, inventory))) catch _ {
-    return false
-  }
+  letters = cleaning.for_matching(letters_of(sounds, inventory))
+  read_back = spelling.split(inventory, letters) catch _ { return false }
 
   read_back == sounds
 }
