@@ -2,9 +2,9 @@
 import unicode
 import ./change { Action, Change, Context, Item }
 import ./cleaning
+import ./feature_notation { Statement, feature_words, statement }
 import ./inventory { Choice, Inventory, SoundId }
 import ./lines { BadLine }
-import ./sound_file
 
 // Fails with a message about the part that's wrong.
 pub fn parse(line: Str, inventory: Inventory) -> Change {
@@ -56,8 +56,8 @@ fn closes_brackets(word: Str, inventory: Inventory) -> Bool {
 }
 
 fn names_features(text: Str, inventory: Inventory) -> Bool {
-  sound_file.feature_words(text).all(word => {
-    sound_file.statement(word) is some(said) and inventory.features.has(said.name)
+  feature_words(text).all(word => {
+    statement(word) is some(said) and inventory.features.has(said.name)
   })
 }
 
@@ -140,8 +140,8 @@ fn find_sound(spelling: Str, inventory: Inventory) -> SoundId? {
 
 fn choices_of(text: Str, inventory: Inventory) -> List<Choice> {
   var choices = List<Choice>()
-  for word in sound_file.feature_words(text) {
-    sound_file.Statement { name, is_present } = sound_file.statement(word) else fail BadLine {
+  for word in feature_words(text) {
+    Statement { name, is_present } = statement(word) else fail BadLine {
       message: "expected a feature such as +voiced or -voiced, but found {word}",
     }
 

@@ -1,4 +1,5 @@
 import ./example
+import ./sound_file
 
 fn shown(item: Item, language: Inventory) -> Text {
   match item {

@@ -2,29 +2,10 @@
 // fricative -voiced".
 part sound_file_proofs
 
-import unicode
 import ./cleaning
+import ./feature_notation { Statement, feature_words, statement }
 import ./inventory { FeatureId, Inventory, Sound }
 import ./lines { BadLine, Entry, Mistake, Mistakes }
-
-// A feature as a line states it, such as voiced, +voiced or -voiced.
-pub data Statement { name: Text, is_present: Bool }
-
-spec fn is_written_as(said: Statement, word: [u8]) -> Bool {
-  name = said.name
-  minus_signs = ["-", "−", "–", "—", "\u{2010}", "\u{2011}"]
-  is_signed = name.starts_with("+") or any minus in minus_signs { name.starts_with(minus) }
-  name.size > 0
-    and not is_signed
-    and not (name.decode_char(0) is some((first, _)) and unicode.is_punctuation_or_symbol(first))
-    and not name.has(' ')
-    and not name.has('#')
-    and if said.is_present {
-      word == name or word == "+" + name
-    } else {
-      any minus in minus_signs { word == minus + name }
-    }
-}
 
 // Says that one of the words gives the feature this value.
 spec fn states(words: [Text], name: Text, is_present: Bool) -> Bool {
@@ -146,10 +127,6 @@ fn parse_sound(entry: Entry, is_repeat: Bool, edit feature_ids: Map<Text, Featur
   Sound { spelling, features: parse_features(feature_words(entry.rest), edit feature_ids) }
 }
 
-pub fn feature_words(text: Str) -> List<Text> {
-  unicode.words(text.replace(",", " ").replace(";", " ")).map(word => copy word)
-}
-
 // Gives the next id to each feature that hasn't been seen before.
 fn parse_features(words: [Text], edit feature_ids: Map<Text, FeatureId>) -> List<Bool> {
   proved require are_numbered(feature_ids)
@@ -184,32 +161,4 @@ fn parse_features(words: [Text], edit feature_ids: Map<Text, FeatureId>) -> List
   }
 
   List.filled_by(feature_ids.size, feature => stated.get(feature) == true)
-}
-
-// Returns none unless this is a name of one word and no #, with at most one sign before it.
-pub fn statement(word: Str) -> Statement? {
-  claim every said: Statement { (result == said) == is_written_as(said, word) }
-
-  sign = sign_of(word)
-  name = word[sign.size..]
-  if name.is_empty() or name.has(' ') or name.has('#') or not sign_of(name).is_empty() {
-    return none
-  }
-
-  // Otherwise "[-voiced]" would be a feature that the sound has.
-  if begins_with_symbol(name) { return none }
-  Statement { name, is_present: sign is "" | "+" }
-}
-
-fn begins_with_symbol(name: Str) -> Bool {
-  name.bytes.decode_char(0) is some((first, _)) and unicode.is_punctuation_or_symbol(first)
-}
-
-// A word processor may have turned a hyphen into a minus sign, a dash or a hyphen of its own.
-fn sign_of(word: Str) -> Str {
-  for sign in ["+", "-", "−", "–", "—", "\u{2010}", "\u{2011}"] {
-    if word.starts_with(sign) { return sign }
-  }
-
-  ""
 }

@@ -1,3 +1,4 @@
+import unicode
 import ./drawn_file { DrawnFile, FileLayout, LineLayout }
 
 // Returns each sound as its spelling and the features that it has.
