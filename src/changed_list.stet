@@ -4,6 +4,7 @@ import ./effects { Outcome }
 import ./inventory { Inventory, SoundId }
 import ./lexicon { Lexicon, Word }
 import ./lines
+import ./new_word
 import ./word_file
 
 // `typed` has the changes as they were typed, and `words` has what they do to each word.
@@ -43,5 +44,5 @@ fn line_start(inventory: Inventory, word: Word, outcome: Outcome) -> Text {
   // A word list can't hold a word with no sounds, so a comment keeps its meanings.
   if outcome.after.is_empty() { return "# {word.spelling} → ∅" }
   if outcome.after == outcome.before { return word.spelling }
-  word_file.write(outcome.after, inventory)
+  new_word.spell(outcome.after, inventory)
 }

@@ -5,7 +5,7 @@ import extra/tui { Run, Style }
 import ./inventory { FeatureId, Inventory, SoundId }
 import ./legible
 import ./lexicon { Word }
-import ./word_file
+import ./new_word
 
 pub const muted = Style { dim: true }
 
@@ -41,7 +41,7 @@ pub fn word_around(loaded: Word, start: Size, end: Size) -> (Text, Text, Text) {
 
 // Returns a word that the changes have left with these sounds.
 pub fn changed_word(inventory: Inventory, sounds: [SoundId]) -> Text {
-  if sounds.is_empty() { "∅" } else { legible.text(word_file.write(sounds, inventory)) }
+  if sounds.is_empty() { "∅" } else { legible.text(new_word.spell(sounds, inventory)) }
 }
 
 // Returns the run that follows a word.

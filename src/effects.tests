@@ -1,5 +1,6 @@
 import ./change_line
 import ./example
+import ./new_word
 import ./sound_file
 import ./word_file
 
@@ -9,7 +10,7 @@ fn effects_of(lines: [Str], words: Str) -> (Text, Text) {
   loaded = word_file.parse(words.replace(" ", "\n"), language)
   found = find(language, loaded, lines.map(line => change_line.parse(line, language)))
   changed = found.changed.map(word => {
-    "{loaded.words[word.before].spelling}>{word_file.write(word.after, language)}"
+    "{loaded.words[word.before].spelling}>{new_word.spell(word.after, language)}"
   })
 
   var groups = ""
