@@ -104,9 +104,19 @@ fn why_no_place(parts: [Text], inventory: Inventory) -> Text {
 
 // A _ in a sound's spelling, or between brackets, wasn't meant to mark the place.
 fn has_joined_place(part: Str, inventory: Inventory) -> Bool {
-  if find_sound(part.trim_suffix("."), inventory) is not none { return false }
-  (start, rest) = part.cut('[')
-  start.has('_') or (rest else "").split('[').any(piece => piece.cut_last(']').1?.has('_') == true)
+  find_sound(part.trim_suffix("."), inventory) is none and outside_brackets(part).has('_')
+}
+
+// A feature's name may have a ] of its own, so a [ reaches to the last ] before the next [. If
+// there's none, all of that stretch is between brackets.
+fn outside_brackets(part: Str) -> Text {
+  pieces = part.split('[').list()
+  var outside = copy pieces[0]
+  for piece in pieces[1..] {
+    if piece.cut_last(']') is (_, some(after)) { outside.add(after) }
+  }
+
+  outside
 }
 
 fn item_or_nothing(part: Str, role: Str, inventory: Inventory) -> Item? {
