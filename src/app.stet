@@ -1,6 +1,6 @@
 // The state of the interface, and what the user can do to it. This knows nothing about the screen.
-import ./change { Change }
-import ./change_line
+import ./change
+import ./change_line { TypedChange }
 import ./contrasts { Neighbor }
 import ./description { Description }
 import ./effects { Effects }
@@ -10,8 +10,6 @@ import ./saving
 import ./shortener { SharedDraft }
 
 pub data OpenSound { sound: SoundId, neighbors: Frozen<List<Neighbor>> }
-
-pub data TypedChange { line: Text, change: Change }
 
 // The state is copied for each key, so the large parts are Frozen.
 pub type App {

@@ -6,6 +6,9 @@ import ./feature_notation { Statement, feature_words, statement }
 import ./inventory { Choice, Inventory, SoundId }
 import ./lines { BadLine }
 
+// A change, with the line that it was read from.
+pub data TypedChange { line: Text, change: Change }
+
 // Fails with a message about the part that's wrong.
 pub fn parse(line: Str, inventory: Inventory) -> Change {
   claim if succeeds { change.is_of(inventory, result) }

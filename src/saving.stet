@@ -1,6 +1,6 @@
 // Saves the changed words in a new file. This is the only module that writes to the disk.
 import io
-import ./app { TypedChange }
+import ./change_line { TypedChange }
 import ./changed_list
 import ./effects
 import ./inventory { Inventory, SoundId }

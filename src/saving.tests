@@ -1,7 +1,6 @@
 import sim
 import system { FakeDisk }
 import tasks
-import ./change_line
 import ./sound_file
 import ./word_file
 
