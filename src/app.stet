@@ -1,4 +1,4 @@
-// The state of the interface, and what the user can do to it. This knows nothing about the screen.
+// The state of the interface, and what the user can do to it. This knows nothing about drawing.
 import ./change
 import ./change_line { TypedChange }
 import ./contrasts { Neighbor }
@@ -11,6 +11,9 @@ import ./shortener { SharedDraft }
 
 pub data OpenSound { sound: SoundId, neighbors: Frozen<List<Neighbor>> }
 
+// The screen that's open, with what was worked out for it.
+pub type OpenScreen = overview | sound(OpenSound) | changes(Frozen<Effects>)
+
 // The state is copied for each key, so the large parts are Frozen.
 pub type App {
   pub readonly inventory: Frozen<Inventory>,
@@ -18,10 +21,8 @@ pub type App {
   pub readonly chosen: List<Choice> = [],
   // The marks are kept in their description, so the two can't disagree.
   pub readonly description: Description? = none,
-  pub readonly opened: OpenSound? = none,
+  pub readonly screen: OpenScreen = :overview,
   pub readonly changes: List<TypedChange> = [],
-  // This is none unless the Changes screen is open.
-  pub readonly effects: Frozen<Effects>? = none,
   // The change that's being typed, and why it was last refused.
   pub line: Text = "",
   pub readonly refusal: Text? = none,
@@ -48,13 +49,13 @@ pub type App {
   }
 
   // The neighbors are those of the sound that's open.
-  claim if @opened is some(open) {
+  claim if @screen is :sound(open) {
     contrasts.are_neighbors(@inventory, @lexicon, open.sound, open.neighbors)
   }
 
   // Her changes give only sounds that she has, and the effects are those of the list as it is now.
   claim every typed in @changes { change.is_of(@inventory, typed.change) }
-  claim if @effects is some(found) {
+  claim if @screen is :changes(found) {
     effects.are_effects(@inventory, @lexicon, @changes.map(typed => typed.change), found)
   }
 
@@ -211,14 +212,14 @@ fn App.mark_only(edit self, marked: Set<SoundId>) {
 pub fn App.consult_shortener(edit self) { @description = SharedDraft.exchange(@description) }
 
 pub fn App.open(edit self, sound: SoundId) {
-  claim @opened?.sound == sound
+  claim @screen is :sound(opened) and opened.sound == sound
 
   neighbors = contrasts.neighbors(@inventory, @lexicon, sound)
-  @opened = OpenSound { sound, neighbors: Frozen.of(neighbors) }
+  @screen = :sound(OpenSound { sound, neighbors: Frozen.of(neighbors) })
   @neighbor_cursor = 0
 }
 
-pub fn App.close(edit self) { @opened = none }
+pub fn App.back_to_overview(edit self) { @screen = :overview }
 
 pub fn App.open_changes(edit self) {
   start = if @description is some(current) {
@@ -227,7 +228,8 @@ pub fn App.open_changes(edit self) {
     ""
   }
 
-  @set_changes(@changes, start)
+  @screen = :changes(@effects_of(@changes))
+  @start_line(start)
 }
 
 // Adds the change that's in the line, or else says what's wrong with it.
@@ -262,9 +264,16 @@ pub fn App.take_back_change(edit self) {
 fn App.set_changes(edit self, take changes: List<TypedChange>, take line: Text) {
   proved require every typed in changes { change.is_of(@inventory, typed.change) }
 
-  @effects = Frozen.of(effects.find(@inventory, @lexicon, changes.map(typed => typed.change)))
-  (@changes, @line, @refusal, @last_save) = (changes, line, none, none)
+  (@screen, @changes) = (:changes(@effects_of(changes)), changes)
+  @start_line(line)
 }
+
+fn App.effects_of(self, changes: [TypedChange]) -> Frozen<Effects> {
+  Frozen.of(effects.find(@inventory, @lexicon, changes.map(typed => typed.change)))
+}
+
+// Puts this text in the line, and drops what was said of the last change and the last save.
+fn App.start_line(edit self, take line: Text) { (@line, @refusal, @last_save) = (line, none, none) }
 
 // Saves what the list of changes gives, whatever is in the line.
 pub fn App.save(edit self) {
@@ -279,5 +288,3 @@ pub fn App.save(edit self) {
 
   @last_save = saving.save(@inventory, @lexicon, @changes)
 }
-
-pub fn App.close_changes(edit self) { @effects = none }

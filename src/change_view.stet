@@ -41,7 +41,7 @@ pub fn show(edit app: App, effects: Effects) {
   }
 
   if ui.is_pressed(:escape, help: "back") {
-    app.close_changes()
+    app.back_to_overview()
     ui.focus(app.main_focus)
   }
 }

@@ -29,7 +29,7 @@ pub fn show(edit app: App, opened: OpenSound) {
   }
 
   if ui.is_pressed(:escape, help: "back") {
-    app.close()
+    app.back_to_overview()
     ui.focus("sounds")
   }
 }

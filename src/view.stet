@@ -15,16 +15,14 @@ const why_extras = "They fit everything that the marked sounds share."
 
 // This runs again after every key, so change the state only inside a handler.
 pub fn show(edit app: App) {
-  if copy app.effects is some(effects) {
-    change_view.show(edit app, effects)
-  } else if copy app.opened is some(opened) {
-    sound_view.show(edit app, opened)
-  } else {
-    overview(edit app)
+  match copy app.screen {
+    :overview => overview(edit app)
+    :sound(opened) => sound_view.show(edit app, opened)
+    :changes(effects) => change_view.show(edit app, effects)
   }
 
   // On the Changes screen q is a letter, and shouldn't lose her list if the line lacks the focus.
-  if app.effects is none and ui.is_pressed(:char('q'), help: "quit") { ui.quit() }
+  if app.screen is not :changes(_) and ui.is_pressed(:char('q'), help: "quit") { ui.quit() }
 
   // The library handles Tab, and leaves it out of the help.
   ui.row(gap: 2, () => {
