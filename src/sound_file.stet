@@ -46,6 +46,7 @@ pub fn parse(text: Str) -> Inventory {
       continue
     }
 
+    proof names_are_distinct(feature_ids)
     proof new_names_are_lacked(sounds, entries[..at], known, names_of(feature_ids))
     sounds.push(sound)
   }

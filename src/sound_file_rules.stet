@@ -55,6 +55,10 @@ spec fn names_of(feature_ids: Map<Text, FeatureId>) -> [Text] {
   feature_ids.entry_list().map(entry => entry.key)
 }
 
+proof fn names_are_distinct(feature_ids: Map<Text, FeatureId>) {
+  claim names_of(feature_ids).all_distinct(name => name)
+}
+
 // A sound stays right as later lines add features.
 proof fn new_names_are_lacked(sounds: [Sound], entries: [Entry], known: [Text], names: [Text]) {
   require known.is_prefix_of(names), names.all_distinct(name => name)
