@@ -1,15 +1,52 @@
 # Sounds That Go Together
 
-A full-screen terminal program for someone who is inventing a language. Choose features to narrow
-its sounds. Mark sounds to get the fewest features that describe them. Open a sound to see its
-nearest neighbors, and the word pairs that depend on each contrast. Try sound changes on your words,
-and save what they give as a new word list.
+This is a full-screen terminal program for someone who is inventing a language. You give it your
+sounds, with their features, and a list of words. You can then choose features to narrow the sounds,
+or mark sounds to get the fewest features that describe them. Opening a sound shows its nearest
+neighbors, and the word pairs that depend on each contrast. You can also try sound changes on your
+words, and save what they give as a new word list.
+
+## Try it
+Build the program in this folder, and start it on the example language:
 
     stet build -o tmp/sounds
     tmp/sounds example/sounds.txt example/words.txt
 
-Try this: press Tab, then Space to mark p, then Right and Space to mark b. The description is
-`[+labial +stop]`. Mark t as well, and it names d as an unavoidable extra. Press Enter to open t.
+1. Press Tab to reach the sounds. Press Space to mark p, and then Right and Space to mark b. The
+   description is `[+labial +stop]`.
+2. Press Right and Space to mark t as well. No features select just those three, so the description
+   names d as an unavoidable extra.
+3. Press Enter to open t. Its nearest neighbor is d, and one of their pairs is
+   `tala star ~ dala valley`. Press Esc to go back.
+4. Press `x` to unmark the sounds, and `s` to open the Changes screen. Type `h > 0` and press Enter.
+   That deletes h, so `hasu` becomes `asu`.
+5. Press Ctrl-S to save the new words as `changed-1.txt`. Press Esc and then `q` to quit.
+
+To explore the later language, start on that file:
+
+    tmp/sounds example/sounds.txt changed-1.txt
+
+## Files
+The program reads a file of sounds, and a word list if you give one. Both are UTF-8, with one entry
+on each line. `#` begins a comment at the start of a line or after white space. Any other `#` is a
+mistake in a spelling, a feature or a word, and is plain text in a meaning.
+
+Each line of the sounds has a spelling, a space, and then the features that the sound has, with
+spaces, commas or semicolons between them. Name the features as you like, but don't begin a name
+with a bracket or another symbol. `+voiced` means `voiced`, and `-voiced` is the same as leaving it
+out. A spelling can't contain a dot, a comma or a semicolon.
+
+    s   fricative sibilant
+    sh  fricative sibilant palatal
+    h   fricative
+    a   vowel voiced
+
+Each line of the word list has a word, and then its meaning if you like. The longest spelling wins,
+so `asha` has three sounds. A dot keeps letters apart, so `as.ha` has four.
+
+    asha   fire
+    asa    morning
+    as.ha  to forget
 
 ## Keys
 | Where | Key | What it does |
@@ -67,178 +104,73 @@ left. Esc keeps the list, and the other screens show the language as it was load
 Press Ctrl-S in any panel of the Changes screen to save your words as the list of changes leaves
 them. A change that's typed but not added doesn't count, and the list and the line stay as they are.
 The file is `changed-1.txt`, in the folder where you started the program, or `changed-2.txt` if that
-name is taken, and so on. The screen names it. To see the later language's pairs, start on it:
-
-    tmp/sounds example/sounds.txt changed-1.txt
+name is taken, and so on. The screen names it. A file that's already there is never altered, and
+package.stet lets the program write only `changed-*.txt`.
 
 The file begins with the changes, as comments. Then come your words in their order, with a line for
 each meaning. A changed word is written as it is on the screen, and an unchanged one as you wrote
 it. A meaning keeps the invisible characters that it's spelled with, such as the joiners in Persian
-and in emoji, though the screen leaves them out. Your comments aren't copied.
-
-    # 1. h > 0
-    asu smoke
-    pa.la leaf
-    pa.la page
-    # h → ∅ breath
-
-A word list can't hold a word with no sounds left, so such a word becomes a comment, as in that last
-line, and the screen says how many did. Like any comment, it isn't copied if you start on that file
-and save again.
+and in emoji, though the screen leaves them out. Your comments aren't copied. A word list can't hold
+a word with no sounds left, so such a word becomes a comment, as in `# h → ∅ breath`, and the screen
+says how many did.
 
 If there are no changes or no words, or no word has a sound left, or the file can't be written, the
 screen says so and there's no file. If the disk reports an error at the last moment, the screen says
 "Perhaps not saved", and the whole file may be there.
 
-A file that's already there is never altered. The limits in package.stet let the program write only
-`changed-*.txt`. Each is written under a hidden name and then renamed, so a crash may leave that
-hidden draft, but never a part of a list under a real name.
+## Limits
+- Quitting doesn't ask about unsaved changes, whether you press `q` or Ctrl-C.
+- Features aren't declared, so a slip such as `Voiced` or `vioced` makes a new feature, with no
+  message.
+- A line whose spelling is only an invisible character takes its first feature as the spelling.
+- The terminal library draws at most 15 marks on one letter, and can't draw a few format characters,
+  such as U+0600. A spelling that it can't draw in full still loads, and is saved in full.
+- A word list can't be loaded through a link named `changed-*.txt`.
+- The comment for a word with no sounds left isn't copied if you start on that file and save again.
+- A crash during a save may leave a hidden draft, but never a part of a list under a real name. On
+  some shared folders, a save could replace a file that another program creates under the same name
+  at the same moment.
+- With 150,000 words, loading, opening a sound and saving each take up to about two seconds, and
+  keys wait for a save. If nearly all words sound alike, each with its own meaning, a large list is
+  far slower: 150,000 took over 20 seconds to load, and as long to save.
+- The shortest description is immediate for sounds like those of real languages, but can take
+  minutes or far more when it has dozens of features. The screen then shows the best so far, says
+  that it's still looking, and keeps taking keys.
+- Nothing limits a word's length. A change such as `0 > a` doubles every word, and so doubles the
+  time and the memory each time that it's added.
 
-## Files
-Both are UTF-8, with one entry on each line. `#` begins a comment at the start of a line or after
-white space. Any other `#` is a mistake in a spelling, a feature or a word, and is plain text in a
-meaning.
+## What's proved and what's tested
+These rules are proved for every input, if the work finishes without a panic. The proofs rely on the
+claims of Stet's own libraries, and begin once the text has been cleaned and cut into words.
+- Each listed sound is loaded with just its features, and each word with its meanings. None is made
+  up. A file is refused for its lines only if some are bad, and then just those are named.
+- A word is read by the longest spelling that lets the rest be read, so a sound with two letters is
+  never split except by a dot.
+- Chosen features select exactly the sounds that fit them all.
+- A description selects all the sounds that are marked now, and no others but the extras that it
+  names, which no description could avoid. If it's called the shortest, no fewer features select the
+  same sounds.
+- A sound's neighbors are all the other sounds, nearest first, each with its exact differences. The
+  pairs are just the words that differ in that one position, once each.
+- Once a line has been read as a change, it alters each place that it describes and no other, and
+  gives only sounds that you have. The sounds, changed words and groups that are worked out are
+  exactly those of the list as it is now.
+- A save only asks for a new file, and counts as saved exactly when one was written.
+- Each list is handed to the terminal library with every item in its place, and the Description
+  panel with the true description, verdict and extras. That takes on trust the step that puts a bare
+  mark on its circle.
 
-**Sounds:** a spelling, a space, and then the features that the sound has, with spaces, commas or
-semicolons between them. Name the features as you like, but don't begin a name with a bracket or
-another symbol. `+voiced` means `voiced`, and `-voiced` is the same as leaving it out. Features
-aren't declared, so a slip such as `Voiced` or `vioced` makes a new feature, with no message.
-A comma or a semicolon in a spelling is a mistake.
+Every save checks that its text loads with your sounds, and has just the words that the changes
+left, and would panic and write nothing otherwise. That it always passes is only tested. Nothing is
+proved never to panic, but a panic while a key is handled only undoes that key.
 
-    s   fricative sibilant
-    sh  fricative sibilant palatal
-    h   fricative
-    a   vowel voiced
+These things are only tested, many of them against slow models on generated inputs:
+- Cutting up a file, with its comments, accents and invisible characters, and reading a change.
+- The dots in a new word, the order of words and groups, and a saved file's name and meanings.
+- That a save leaves the whole file or none, on a simulated disk that fills, fails or loses power.
+- What each key does and what is finally drawn, including that marks can be seen, and that the keys
+  reach every item on an 80 by 24 screen.
+- The background search, the messages, the exit codes and the speed.
 
-**Words** (optional): a word, and then its meaning if you like. The longest spelling wins, so `asha`
-has three sounds. A dot keeps letters apart, so `as.ha` has four.
-
-    asha   fire
-    asa    morning
-    as.ha  to forget
-
-## What's proved
-These hold for every input, if the work finishes without a panic. They rely on the claims of Stet's
-own libraries. They're about the answers that the program works out. Which key does what is only
-tested, and so is how an answer is shown, apart from what's under "The screen".
-
-**The files.** These proofs begin once a file has been cut into lines, and each line into its words.
-- Each line that isn't blank or a comment gives one sound, with that spelling and just the features
-  that the line gives it. No two sounds are spelled alike.
-- Every word in the list is kept, with its meanings, and no word or meaning is made up.
-- A file is refused for its lines only if some are bad, and then just those are named.
-
-**Spelling.**
-- A word is read by the longest spelling that lets the rest be read, and each part between dots is
-  read by itself. Sounds in a row never have the letters of a single sound, as s and h have those of
-  sh, unless a dot comes between them.
-- The sounds of a word exist, and spell it exactly, apart from its dots.
-- A word is refused only if no sounds spell one of its parts, or it's nothing but dots.
-- A letter such as á needs a sound of its own: the sounds a and a bare accent don't spell it. That's
-  proved if á was typed as one character, and only tested if it was typed as two.
-
-**Features and descriptions.**
-- Chosen features select exactly the sounds that fit them all, once each.
-- Marking, unmarking, choosing and clearing change just what they should. Nothing else changes the
-  marks or the choices, not even a late result of the background search.
-- The description is always of the sounds that are marked now. It selects every one of them, and no
-  others but the extras that it names. Every description that selects the marked sounds selects
-  those extras too.
-- When a description is called the shortest, none with fewer features selects the same sounds.
-
-**An opened sound.**
-- Its neighbors are all the other sounds, once each, in order of how many features differ, then of
-  most pairs, and then as in the file. A neighbor's differences are exactly those features, with the
-  neighbor's own signs.
-- The two words of a pair are in the word list, have the same number of sounds, and differ in
-  exactly one position, where they have the two sounds in question. No such pair is missing, and
-  none is there twice.
-
-**Changes.** These proofs begin once a typed line has been read as a change.
-- A change alters each place that it describes, by the rules under Changes, and no other. It gives
-  only sounds that the language has. A deletion or a replacement never touches a sound that TARGET
-  doesn't select, a new sound always fits RESULT, and an insertion loses no sound.
-- The sounds listed for the last change are just those that its TARGET selects, each with what it
-  becomes or why it stays, and with every candidate if there are several.
-- The words listed as changed are just those that end up different after each change in turn, once
-  each, with the sounds that they end up with.
-- A word is in a group exactly when another ends up with the same sounds. Such words are listed
-  together, once each, and a new group begins just where the sounds differ.
-- All of that is always for the list as it is now. Only adding a change or taking one back alters
-  the list, and a change that's refused leaves the list and the line as they were.
-
-**Saving.**
-- The program writes only by asking Stet's library for a new file, which refuses a name that's
-  taken. The library has one gap: on some shared folders, it could replace a file that another
-  program creates under that name at the same moment.
-- A save stops once it has written a file, and counts as saved exactly when a write succeeded.
-- A save tries to write exactly when there's a change in the list, and some word has a sound left.
-- Saving uses the language and the list as they are now, and alters neither them nor the line.
-
-**The screen.** These proofs stop where text is handed to the terminal library, which lays it out,
-scrolls it and cuts off a row that's too long. They also take on trust the step that puts a bare
-mark on its circle, which every name goes through. So that each letter and mark appears is only
-tested.
-- A notation such as `[+labial -voiced]` has just the features that it was written from.
-- The Description panel is given the current description, its true number of features, the marked
-  sounds and every extra. It says "Exact" only if there are no extras, and "the fewest possible"
-  only of a shortest description.
-- The Sounds panel draws only sounds that fit the chosen features, each with its right ● or ○.
-- The distance, the number of pairs and the differences in a neighbor's row are that neighbor's.
-- A neighbor's bottom panel is given all of its differences.
-- However long a list is, it's given every item, each in its own place. That goes for features,
-  sounds, neighbors and pairs, and for all four lists on the Changes screen. That the keys bring
-  each item into view is only tested.
-
-## What's checked as it runs
-- That a saved file loads with your sounds, and that its words have just the sounds that the changes
-  left them. Every save loads its text first, and would panic and write nothing otherwise. It's
-  proved that nothing is written without passing that check. That it always passes is only tested,
-  on drawn words with overlapping spellings and loose accents. The check sees only which words the
-  file has. That each meaning is there, beside the right word, is only tested.
-- That the search finds a first description. It would panic otherwise.
-- Some indexes and arguments, such as that a chosen feature or an opened sound exists. Nothing is
-  proved never to panic, but a panic while a key is handled only undoes that key.
-
-## What's only tested
-- Cutting a file into lines, comments and words, and so which `#` begins a comment, and that commas
-  and semicolons separate features. Also which invisible characters are ignored and which a meaning
-  keeps, and treating an accent the same however it was typed. This is compared with a plain scan,
-  and with drawn files in many layouts.
-- The order of features and meanings, that words which sound alike keep the first spelling, and the
-  wording of mistakes.
-- Reading a typed change, and which lines are refused.
-- That a new word reads back as its sounds, and has the fewest dots. For drawn words of up to 7
-  sounds, this is compared with reading every way to dot them.
-- The order of changed words and of groups, the number of groups, and the text of each row for a
-  sound, a word or a group.
-- A saved file's name, comments, meanings, spellings and order, which are compared with the slow
-  model, and what the screen says about a save. Drawn meanings with invisible characters are
-  compared with what was typed.
-- That a save leaves the whole file or none, on a simulated disk that fills up, fails or loses
-  power, and with three saves at once.
-- Opening the files, passing on what they held, exit codes, and putting the terminal back.
-- Which key does what, and the rest of the screen: that the bottom panel follows the selected
-  neighbor, the counts, the summary, the words of a pair and the letters picked out. After each step
-  of a drawn session, the panels are compared with a slow model of the rules (src/screen.tests).
-  That uses up to 7 sounds, 4 features, 10 words and 3 changes, on a screen where they all fit.
-- That marks can be seen, wherever a line wraps (src/marks.tests). That draws sounds, features,
-  words, meanings and changes with marks of each kind, at many widths, and tries each letter or mark
-  in Unicode that takes no room. The terminal library draws at most 15 marks on one letter, and
-  can't draw a few format characters that are neither letters nor marks, such as U+0600.
-- That the keys reach every feature, sound, neighbor, difference and pair on an 80 by 24 screen
-  (src/reach.tests). That walks through 100 features, 100 sounds, 99 neighbors, 1,000 differences
-  and 75 pairs. Clicks and other screen sizes are tried mainly for crashes.
-- That each change, sound, word and group on the Changes screen can be reached and read in full at
-  that size. That scrolls through about 100 of each, a group of 300, and items taller than a panel.
-- That the background search delivers its result, even if the marks change while it runs.
-- Speed. With 149 sounds and some 150,000 words, loading and opening a sound each take a second or
-  two at most. Finding the shortest description is a hard problem in general. It's immediate for
-  inventories like those of real languages. It can take minutes or far more when the answer has
-  dozens of features, as for a sound that has none, among 300 that each have 3 of 80 at random. The
-  screen then shows the best so far, says that it's still looking, and keeps taking keys.
-- The speed of changes. With 20,000 words, adding or taking back the twentieth takes under a tenth
-  of a second. Nothing limits a word's length, so a change such as `0 > a`, which doubles every
-  word, doubles the time and the memory each time that it's added.
-- The speed of saving. It takes about 0.15 seconds for 20,000 words, and one or two seconds for
-  150,000. Keys wait until it's done.
+To check all of that, run `stet prove --thorough` and `stet test --thorough --scripts`.
+`stet prove --list-claims` prints the exact claims, and some smaller ones that aren't named here.
