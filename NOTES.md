@@ -29,50 +29,51 @@
     saved, and it never comes between a letter and its mark.
 
 ## Other rules
-- Lacking a feature counts as a feature: `-voiced` can be chosen, can appear in a description, and
-  counts as one feature there. A sound lacks every feature that its line doesn't give it. There is
-  no third, "unspecified" value.
-- With no pairs for p and b, their panel says "No two words differ only by one p in place of b."
-- In a pair, a sound that shares a letter with another is picked out as that letter with all of its
-  marks. A mark that I wrote after a dot is on the dot. Each letter of a conjunct such as `स्त`
-  counts by itself.
-- `sh` is one sound, even when `s` and `h` are sounds too, unless it's written `s.h`.
+
+### The files
+- A line ends at LF, CR LF, a lone CR, or any of Unicode's other line ends (VT, FF, NEL, LS, PS).
+- Capitals are different letters. An accented letter is the same however it was typed.
 - A letter such as á needs a sound of its own. A bare tone mark works as a sound only on a letter
   that Unicode has no joined form for, as in `ɛ́`.
-- A sound, a word or an item of a change that begins with a combining mark is shown with the mark on
-  a dotted circle, as in `◌́`. So is a feature's name, unless it's on its sign, and a word of a
-  meaning. A mistake in a file, which is printed before the screen opens, quotes it with no circle.
+- Invisible characters, such as byte-order marks, zero-width spaces and joiners, and soft hyphens,
+  are ignored, and never affect where a word, a meaning or a comment begins. But a meaning keeps
+  each run of them that comes directly after one of its visible characters, even if that parts a
+  letter from its accent. White space isn't visible.
+- Words with the same sounds are one word, with the first one's spelling and all of their meanings.
+  Meanings that differ only in invisible characters are different, so the screen may seem to list a
+  meaning twice.
+- The minus before a feature may also be −, –, — or a word processor's hyphen (U+2010, U+2011).
+- A mistake in a file, such as a repeated sound or a word with an unknown letter, stops the program
+  with exit code 1 before the screen opens. Each bad line gets one message, which quotes it with no
+  dotted circle. A file with no sounds is refused too. If the sounds are refused, the word list
+  isn't read.
+
+### Descriptions and opened sounds
+- Lacking a feature counts as one feature in a description. There is no third, "unspecified" value.
+- Only one shortest description is shown. Among equals the search leans toward `+` features and
+  earlier ones, but doesn't promise them.
+- Marking every sound gives the empty description, `[]`.
+- Marks stay when their sounds are hidden, and a description always answers for all the sounds.
+- Neighbors that are equally near are ordered by most pairs, and then as in the file.
+- An opened sound's summary names at most four contrasts, by most pairs, and then in the neighbors'
+  order.
+- With no pairs for p and b, their panel says "No two words differ only by one p in place of b."
+- Esc goes straight to the main screen, however many neighbors were opened in turn.
+
+### Showing marks
+- A word, an item of a change, a word of a meaning or a feature's name that begins with a combining
+  mark gets a dotted circle, as a sound does. A feature's mark that's on its sign needs none.
+- In a pair, a mark that I wrote after a dot is on the dot. Each letter of a conjunct such as `स्त`
+  is picked out by itself, with all of its marks.
 - A Hangul vowel or final consonant that's outside a syllable is shown on Hangul's blank fillers.
 - In the line where I type, a mark after a space is on that space. One that's first, and takes no
   room, is on a circle that stays in view as the line scrolls. If a pasted tab or an invisible
   character hides a mark, the line is repeated below, "With its marks".
-- Only one shortest description is shown. Among equals the search leans toward `+` features and
-  earlier ones, but doesn't promise them.
-- When there are extras, the description is the shortest that adds only those extras.
-- Marking every sound gives the empty description, `[]`.
-- Marks stay when their sounds are hidden, and a description always answers for all the sounds.
-- Neighbors that are equally near are ordered by most pairs, and then as in the file.
-- The longest spelling gives way if the rest of the word couldn't be read after it: with t, ts and
-  sh but no h, `tsha` is t, sh, a.
-- A line ends at LF, CR LF, a lone CR, or any of Unicode's other line ends (VT, FF, NEL, LS, PS).
-- Capitals are different letters. An accented letter is the same however it was typed.
-- Invisible characters, such as byte-order marks, zero-width spaces and joiners, and soft hyphens,
-  are ignored, except that a meaning keeps each run of them that comes directly after one of its
-  visible characters. White space isn't visible. None affects where a word, a meaning or a comment
-  begins.
-- Meanings that differ only in those are different meanings. The screen doesn't show them, so it may
-  seem to list a meaning twice.
-- An invisible character between a meaning's letter and its accent stays there, so those two aren't
-  joined.
-- The minus before a feature may also be −, –, — or a word processor's hyphen (U+2010, U+2011).
-- A sound's spelling can't contain a space, a dot, a comma, a semicolon or `#`. It can have a colon.
-- Words with the same sounds are one word, with the first one's spelling and all of their meanings.
-- A mistake in a file, such as a repeated sound or a word with an unknown letter, stops the program
-  with exit code 1 before the screen opens. Every bad line of that file is listed. A file with no
-  sounds is refused too.
-- `q` never quits from the Changes screen, whichever panel has the focus.
+
+### Changes
 - `s` starts the line afresh each time, from the description that's on the screen then, even if the
-  search for a shorter one hasn't finished. Taking a change back replaces what's in the line.
+  search for a shorter one hasn't finished. Taking a change back replaces what's in the line, and
+  does nothing if the list is empty.
 - Between a change's brackets, commas and semicolons separate features, as among the sounds. `[]`
   selects every sound. A feature that's given twice with one sign counts once.
 - A bare `0` is refused in BEFORE and AFTER. A sound spelled `>`, `/` or `_`, or whose spelling
@@ -80,23 +81,22 @@
 - A feature's name may end in a dot or in `]`. In a change, `[+approx.` is a spelling only if
   there's such a sound, and the `]` of `+tone[1]` closes the brackets unless only `tone[1]` is a
   feature.
-- A word that one change alters and another puts back hasn't changed.
-- Words with no sounds left sound alike. Such a word has one place for an insertion, at both edges.
-- Groups are in the order of their first words, and a group's words are in the word list's order.
-- Where a dot could go in several places, it goes as late as it can.
-- A word of just a sound spelled `∅` looks on the screen like a word with no sounds left. The two
-  are never grouped, and only the first is saved as a word.
 - A refusal never says that `_` is missing if one is joined to something after the `/`. It says that
   `_` needs spaces around it, unless it has found another fault first, such as an unclosed bracket
   in `[+vowel]_`. A `_` between brackets or in a sound's spelling doesn't count.
-- A save takes the lowest number whose name is free. A folder or a link takes a name too.
-- A change is saved as it was typed, but any line end in it, such as a pasted LS, becomes a space.
+- Words with no sounds left sound alike, and each has one place for an insertion, at both edges. A
+  word of just a sound spelled `∅` looks the same on the screen, but is never grouped with them, and
+  is saved as a word.
+- Groups are in the order of their first words, and a group's words are in the word list's order.
+- Where a dot could go in several places, it goes as late as it can.
+
+### Saving
+- A folder or a link takes a file's name too.
 - A saved file has no invisible characters but those that its meanings keep, has its accents in
-  their joined form, and ends each line with LF.
+  their joined form, and ends each line with LF. Apart from that a change is saved as it was typed,
+  but any line end in it, such as a pasted LS, becomes a space.
 - Words that end up alike keep their own lines in a saved file, even if those are the same.
 - What the screen says about a save stays until the next save, until a change is added or taken
   back, or until the Changes screen is left.
-- If the disk reports an error when the whole file may already be in place, any such file stays,
-  and the screen says that it's perhaps not saved.
-- A file is written under a hidden name and then renamed, so that a part of a list never passes for
-  the whole. That draft is left only by a crash, or by a disk that refuses to remove it.
+- If the screen says "Perhaps not saved", any file that did get its name isn't removed.
+- A hidden draft is left only by a crash, or by a disk that refuses to remove it.

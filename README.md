@@ -42,7 +42,8 @@ out. A spelling can't contain a dot, a comma or a semicolon.
     a   vowel voiced
 
 Each line of the word list has a word, and then its meaning if you like. The longest spelling wins,
-so `asha` has three sounds. A dot keeps letters apart, so `as.ha` has four.
+so `asha` has three sounds, but it gives way if the rest of the word couldn't be read after it. A
+dot keeps letters apart, so `as.ha` has four.
 
     asha   fire
     asa    morning
